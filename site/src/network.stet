@@ -1,0 +1,126 @@
+// Which chores wait for which. A Network can't hold a circular wait.
+import ./chores { Chore, chore_count, customary_needs }
+
+// In `chain`, each chore already waits for the one before it, so the first can't wait for the last.
+pub data Circle { chain: List<Chore> }
+
+pub type Network { prerequisites: List<List<Chore>>, ranks: List<Int> }
+  claim @prerequisites.size == chore_count and @ranks.size == chore_count
+  // A chore outranks all that it waits for, which leaves no room for a circle.
+  claim every chore: Chore {
+    every need in @prerequisites[Int(chore)] { @ranks[Int(need)] < @ranks[Int(chore)] }
+  }
+
+pub fn Network.unlinked() -> Network {
+  Network {
+    prerequisites: List.filled(chore_count, List<Chore>()),
+    ranks: List.filled(chore_count, 0),
+  }
+}
+
+pub fn Network.customary() -> Network {
+  var network = Network.unlinked()
+  for chore in Chore.all {
+    for need in customary_needs(chore) {
+      network.link(chore, need) catch _ { panic("the customary chores wait in a circle") }
+    }
+  }
+
+  network
+}
+
+pub fn Network.needs(self, chore: Chore) -> [Chore] { @prerequisites[Int(chore)] }
+
+pub fn Network.rank(self, chore: Chore) -> Int { @ranks[Int(chore)] }
+
+// In a chain, each chore waits for the one before it.
+pub spec fn Network.is_chain(self, chain: [Chore]) -> Bool {
+  every i in 1..chain.size { @needs(chain[i]).has(chain[i - 1]) }
+}
+
+pub spec fn Network.leads(self, chain: [Chore], first: Chore, last: Chore) -> Bool {
+  chain.size > 0 and chain[0] == first and chain[chain.size - 1] == last and @is_chain(chain)
+}
+
+// Every chore once, each after all that it waits for.
+pub fn Network.in_order(self) -> List<Chore> {
+  claim every chore: Chore { result.has(chore) }
+  claim every i in 0..result.size { not result[..i].has(result[i]) }
+  claim every i in 0..result.size {
+    every need in @needs(result[i]) { result[..i].has(need) }
+  }
+
+  Chore.all.sorted_by(chore => @rank(chore))
+}
+
+// For each chore, a chain that leads to it from `first`, or an empty list if none does.
+pub fn Network.chains_from(self, first: Chore) -> List<List<Chore>> {
+  claim result.size == chore_count and not result[Int(first)].is_empty()
+  claim every chore: Chore {
+    result[Int(chore)].is_empty() or @leads(result[Int(chore)], first, chore)
+  }
+
+  claim every chore: Chore {
+    every need in @needs(chore) {
+      result[Int(need)].is_empty() or not result[Int(chore)].is_empty()
+    }
+  }
+
+  var chains = List.filled(chore_count, List<Chore>())
+  order = @in_order()
+  for at, chore in order {
+    invariant chains.size == chore_count
+    invariant if order[..at].has(first) { not chains[Int(first)].is_empty() }
+    invariant every other: Chore {
+      chains[Int(other)].is_empty()
+        or (order[..at].has(other) and @leads(chains[Int(other)], first, other))
+    }
+
+    invariant every done in order[..at] {
+      every need in @needs(done) {
+        chains[Int(need)].is_empty() or not chains[Int(done)].is_empty()
+      }
+    }
+
+    if chore == first {
+      chains[Int(chore)] = [first]
+    } else if @needs(chore).first_where(need => not chains[Int(need)].is_empty()) is some(need) {
+      chains[Int(chore)] = chains[Int(need)] + [chore]
+    }
+  }
+
+  chains
+}
+
+// Makes `chore` wait for `need`, unless that would close a circle.
+pub fn Network.link(edit self, chore: Chore, need: Chore) fails Circle {
+  claim if fails { identical(self, old self) }
+  claim if fails {
+    (old self).leads((old self).chains_from(chore)[Int(need)], chore, need)
+  }
+
+  claim if succeeds { @needs(chore) == old @needs(chore) + [need] }
+  claim every other: Chore { other == chore or @needs(other) == old @needs(other) }
+
+  chains = @chains_from(chore)
+  if not chains[Int(need)].is_empty() { fail Circle { chain: chains[Int(need)] } }
+
+  // The chore and all that follow it move up together, until they outrank `need`.
+  lift = max(0, @rank(need) + 1 - @rank(chore))
+  @ranks = List.filled_by(chore_count, i => if chains[i].is_empty() {
+    @ranks[i]
+  } else {
+    @ranks[i] + lift
+  })
+
+  @prerequisites[Int(chore)].push(need)
+}
+
+// No chain of waits, however long, comes back to where it began.
+pub proof fn never_circular(network: Network, chain: [Chore]) {
+  require chain.size > 1 and network.is_chain(chain)
+  claim network.rank(chain[0]) < network.rank(chain[chain.size - 1])
+  claim chain[0] != chain[chain.size - 1]
+
+  if chain.size > 2 { never_circular(network, chain[..chain.size - 1]) }
+}

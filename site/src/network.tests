@@ -1,0 +1,36 @@
+test "a chore can't wait for itself" {
+  var network = Network.unlinked()
+  expect network.link(:warm_milk, :warm_milk) fails Circle { chain: [:warm_milk] }
+}
+
+test "a circular wait is refused, with the chain that it would close" {
+  var network = Network.customary()
+  expect network.link(:wake_cow, :taste_milk) fails Circle {
+    chain: [:wake_cow, :milk_cow, :warm_milk, :taste_milk],
+  }
+
+  expect network.needs(:wake_cow).is_empty()
+}
+
+test "two waits that are each allowed can't both be had if they make a circle" {
+  var network = Network.customary()
+  network.link(:wake_cow, :draw_curtains)
+  expect network.link(:gather_down, :taste_milk) fails Circle { .. }
+}
+
+// A slow search that knows nothing of ranks.
+fn waits_for(network: Network, chore: Chore, other: Chore) -> Bool {
+  chore == other or network.needs(chore).any(need => waits_for(network, need, other))
+}
+
+test "just the circular waits are refused" (links: List<(Chore, Chore)>) {
+  var network = Network.customary()
+  for (chore, need) in links {
+    if waits_for(network, need, chore) {
+      expect network.link(chore, need) fails Circle { .. }
+    } else {
+      network.link(chore, need)
+      expect network.needs(chore).has(need)
+    }
+  }
+}
