@@ -4,7 +4,9 @@ import ./chores { Chore, chore_count, customary_needs }
 // In `chain`, each chore already waits for the one before it, so the first can't wait for the last.
 pub data Circle { chain: List<Chore> }
 
-pub type Network { prerequisites: List<List<Chore>>, ranks: List<Int> }
+pub type Rank = Int where it >= 0
+
+pub type Network { prerequisites: List<List<Chore>>, ranks: List<Rank> }
   claim @prerequisites.size == chore_count and @ranks.size == chore_count
   // A chore outranks all that it waits for, which leaves no room for a circle.
   claim every chore: Chore {
@@ -31,7 +33,7 @@ pub fn Network.customary() -> Network {
 
 pub fn Network.needs(self, chore: Chore) -> [Chore] { @prerequisites[Int(chore)] }
 
-pub fn Network.rank(self, chore: Chore) -> Int { @ranks[Int(chore)] }
+pub fn Network.rank(self, chore: Chore) -> Rank { @ranks[Int(chore)] }
 
 // In a chain, each chore waits for the one before it.
 pub spec fn Network.is_chain(self, chain: [Chore]) -> Bool {
@@ -50,7 +52,20 @@ pub fn Network.in_order(self) -> List<Chore> {
     every need in @needs(result[i]) { result[..i].has(need) }
   }
 
-  Chore.all.sorted_by(chore => @rank(chore))
+  @sorted_by_rank(Chore.all)
+}
+
+// This is quicker to prove for any list than for one of 32 known chores.
+fn Network.sorted_by_rank(self, chores: [Chore]) -> List<Chore> {
+  proved require chores.all_distinct(chore => Int(chore))
+  claim every chore in chores { result.has(chore) }
+  claim every i in 0..result.size {
+    every j in 0..i {
+      result[j] != result[i] and @rank(result[j]) <= @rank(result[i])
+    }
+  }
+
+  chores.sorted_by(chore => @rank(chore))
 }
 
 // For each chore, a chain that leads to it from `first`, or an empty list if none does.

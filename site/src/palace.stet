@@ -1,0 +1,29 @@
+// All that decides how long an afternoon lasts: the waits, the work and who does it.
+import ./chores { Chore, Crew, chore_count }
+import ./network { Network }
+
+pub type Seconds = Int where it >= 0
+
+// `work` and `paperwork` are in minutes. A crew shares the work, but nobody can hurry paperwork.
+pub data Job { work: u16, paperwork: u16 = 0, crew: Crew }
+
+// A minute divides evenly among a crew of any size, so nothing is rounded here.
+pub fn Job.duration(self) -> Seconds { Int(@work) * 60 / @crew + Int(@paperwork) * 60 }
+
+claim every crew: Crew { 60 % crew == 0 }
+
+pub data Palace { network: Network, jobs: List<Job> } where jobs.size == chore_count
+
+pub fn Palace.new() -> Palace {
+  jobs = Chore.all.map(chore => Job { work: chore.work, crew: chore.first_crew })
+  Palace { network: Network.customary(), jobs }
+}
+
+pub fn Palace.job(self, chore: Chore) -> Job { @jobs[Int(chore)] }
+
+pub fn Palace.duration(self, chore: Chore) -> Seconds { @job(chore).duration() }
+
+pub fn Palace.needs(self, chore: Chore) -> [Chore] { @network.needs(chore) }
+
+expect Job { work: 15, crew: 2 }.duration() == 450
+expect Job { work: 15, paperwork: 2, crew: 4 }.duration() == 345
