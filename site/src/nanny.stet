@@ -1,0 +1,76 @@
+// Each night, Nanny moves the one servant whose move saves the most time.
+import ./chores { Chore, largest_crew }
+import ./palace { Job, Palace, Seconds }
+import ./schedule { Schedule }
+
+pub data Reassignment { from: Chore, to: Chore }
+
+pub fn is_possible(palace: Palace, move: Reassignment) -> Bool {
+  move.from != move.to
+    and palace.job(move.from).crew > 1
+    and palace.job(move.to).crew < largest_crew
+}
+
+pub fn reassigned(take palace: Palace, move: Reassignment) -> Palace {
+  require is_possible(palace, move)
+
+  // One servant moves, and nothing else changes.
+  claim identical(result.network, palace.network)
+  claim every chore: Chore {
+    job = palace.job(chore)
+    change = if chore == move.from { -1 } else if chore == move.to { 1 } else { 0 }
+    result.job(chore) == Job { ..job, crew: job.crew + change }
+  }
+
+  var next = palace
+  next.jobs[Int(move.from)].crew -= 1
+  next.jobs[Int(move.to)].crew += 1
+  next
+}
+
+pub fn end_after(palace: Palace, move: Reassignment) -> Seconds {
+  require is_possible(palace, move)
+
+  Schedule(reassigned(palace, move)).end
+}
+
+// Returns none if no reassignment would bring the nap any sooner.
+pub fn best_reassignment(palace: Palace) -> Reassignment? {
+  spec best_end = if result is some(move) { end_after(palace, move) } else { Schedule(palace).end }
+  claim if result is some(move) {
+    is_possible(palace, move) and best_end < Schedule(palace).end
+  }
+
+  claim every other: Reassignment {
+    if is_possible(palace, other) { best_end <= end_after(palace, other) }
+  }
+
+  schedule = Schedule(palace)
+  slacks = schedule.slacks(palace)
+
+  // Of moves that save the same, she takes the servant from the chore with the most time to spare.
+  best =
+    try possible_moves(palace).min_by(move => (end_after(palace, move), -slacks[Int(move.from)]))
+  if end_after(palace, best) < schedule.end { best } else { none }
+}
+
+fn possible_moves(palace: Palace) -> List<Reassignment> {
+  claim every move: Reassignment { result.has(move) == is_possible(palace, move) }
+
+  var moves = List<Reassignment>()
+  for i, from in Chore.all {
+    invariant every move: Reassignment {
+      moves.has(move) == (is_possible(palace, move) and Int(move.from) < i)
+    }
+
+    for j, to in Chore.all {
+      invariant every move: Reassignment {
+        moves.has(move) == (is_possible(palace, move) and (Int(move.from), Int(move.to)) < (i, j))
+      }
+
+      if is_possible(palace, Reassignment { from, to }) { moves.push(Reassignment { from, to }) }
+    }
+  }
+
+  moves
+}
