@@ -1,0 +1,130 @@
+// A month of afternoons: the cookie jar, the statute book and the diary.
+import ./chores { Chore }
+import ./decrees { Decree, top_level }
+import ./nanny { Reassignment, best_reassignment, reassigned }
+import ./palace { Palace, Seconds }
+import ./schedule { Schedule }
+
+pub const days_in_month = 30
+pub const first_cookies = 50
+
+// Lunch ends at one o'clock, and supper is at six.
+pub const supper: Seconds = 5 * 60 * 60
+
+// `delay` is how much later the decree made the nap, when it was sealed.
+pub data Statute { decree: Decree, day: Size, level: Size, price: Size, delay: Int }
+
+// An afternoon, and the night after it. `saved` is the seconds that Nanny's move saved.
+pub data Entry { end: Seconds, move: Reassignment? = none, saved: Int = 0 }
+
+pub fn Entry.earnings(self) -> Int {
+  claim result * 60 <= @end < (result + 1) * 60
+
+  @end / 60
+}
+
+pub type Refusal =
+  | month_over
+  | circular(chain: List<Chore>)
+  | already_waits
+  | no_more_room
+  | too_dear(shortfall: Int)
+
+// `drafts` has the palace as it was before each of today's decrees.
+pub type Game {
+  pub readonly palace: Palace,
+  pub readonly cookies: Int = first_cookies,
+  pub readonly statutes: List<Statute> = [],
+  pub readonly diary: List<Entry> = [],
+  drafts: List<Palace> = [],
+}
+  // The King is never in debt, and no cookie comes from nowhere or goes missing.
+  claim @cookies >= 0
+  claim @cookies
+    == first_cookies
+      + @diary.sum(entry => entry.end / 60)
+      - @statutes.sum(statute => Int(statute.price))
+  claim @diary.size <= days_in_month and @drafts.size <= @statutes.size
+
+pub fn Game.new() -> Game { Game { palace: Palace() } }
+
+pub fn Game.is_won(self) -> Bool { @diary.last() is some(entry) and entry.end >= supper }
+
+pub fn Game.is_over(self) -> Bool { @is_won() or @diary.size == days_in_month }
+
+// Once the game is over, this stays at its last day.
+pub fn Game.day(self) -> Size {
+  if @is_over() { @diary.size } else { @diary.size + 1 }
+}
+
+pub fn Game.level(self, decree: Decree) -> Size {
+  @statutes.count(statute => statute.decree.is_in_series_with(decree))
+}
+
+// What the decree would do to the palace, whether or not the King can afford it.
+pub fn Game.preview(self, decree: Decree) -> Palace fails Refusal {
+  if @is_over() { fail Refusal.month_over }
+  if decree is not :red_tape(_, _) and @level(decree) >= top_level { fail Refusal.no_more_room }
+  next = decree.applied_to(@palace, @level(decree)) catch circle {
+    fail Refusal.circular(circle.chain)
+  }
+
+  if decree is :red_tape(chore, need)
+      and not @palace.network.chains_from(need)[Int(chore)].is_empty() {
+    fail Refusal.already_waits
+  }
+
+  next
+}
+
+pub fn Game.enact(edit self, decree: Decree) fails Refusal {
+  claim if fails { identical(self, old self) }
+  claim if succeeds {
+    @cookies == old @cookies - decree.price(old @level(decree), old @day())
+  }
+
+  next = @preview(decree)
+  level = @level(decree)
+  day = @day()
+  price = decree.price(level, day)
+  if price > @cookies { fail Refusal.too_dear(price - @cookies) }
+
+  delay = Int(Schedule(next).end) - Schedule(@palace).end
+  @cookies -= price
+  @statutes.push(Statute { decree, day, level, price, delay })
+  @drafts.push(replace(edit @palace, next))
+}
+
+pub fn Game.can_repeal(self) -> Bool { not @drafts.is_empty() }
+
+// Takes back the latest of today's decrees, for a full refund.
+pub fn Game.repeal(edit self) {
+  @palace = @drafts.pop() else return
+  statute = @statutes.pop() else panic("each draft has a statute")
+  @cookies += statute.price
+}
+
+// Plays the afternoon, and then the night unless the game is over.
+pub fn Game.play_day(edit self) {
+  require not @is_over()
+  spec before = old @palace
+  claim @cookies == old @cookies + Schedule(before).end / 60
+  claim @diary.size == old @diary.size + 1
+  claim if not @is_over() and best_reassignment(before) is some(move) {
+    identical(@palace, reassigned(before, move))
+  } else {
+    identical(@palace, before)
+  }
+
+  var entry = Entry { end: Schedule(@palace).end }
+  is_last = entry.end >= supper or @day() == days_in_month
+  if not is_last and best_reassignment(@palace) is some(move) {
+    @palace = reassigned(@palace, move)
+    entry.move = move
+    entry.saved = Int(entry.end) - Schedule(@palace).end
+  }
+
+  @cookies += entry.earnings()
+  @diary.push(entry)
+  @drafts.clear()
+}
