@@ -25,7 +25,7 @@ pub table fuss_work(level: Size) -> u16 {
 }
 
 // The King holds a grudge against a different wing each day, and its fusses are half price.
-pub fn grudge(day: Size) -> Wing { Wing.all[day * 5 % wing_count] }
+pub fn grudge(day: Size) -> Wing { Wing.all[day % wing_count] }
 
 pub fn Decree.full_price(self, level: Size) -> Size {
   match self {
@@ -54,7 +54,7 @@ pub fn Decree.applied_to(self, take palace: Palace, level: Size) -> Palace {
   next
 }
 
-expect (grudge(1), grudge(2), grudge(6), grudge(7)) == (:bedroom, :library, :kitchen, :bedroom)
+expect (grudge(1), grudge(2), grudge(6), grudge(7)) == (:bedroom, :library, :garden, :bedroom)
 expect Decree.fuss(:inspect_pillows).price(0, 1) == 15
 expect Decree.fuss(:inspect_pillows).price(0, 2) == 30
 expect Decree.office(:bedroom).price(0, 1) == 60

@@ -1,5 +1,3 @@
-import ./chores { Wing }
-
 fn after_idle_days(days: Int) -> Game {
   var game = Game()
   for _ in 0..days { game.play_day() }

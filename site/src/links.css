@@ -1,0 +1,12 @@
+svg { position: absolute; inset: 0; width: 100%; height: 100%; overflow: visible }
+
+.wait {
+  fill: none;
+  stroke: #b9aebf;
+  stroke-linejoin: round;
+  vector-effect: non-scaling-stroke;
+  transition: d 0.5s;
+}
+
+.taut { stroke: var(--dark-gold); stroke-width: 2 }
+.tape { stroke: var(--tape); stroke-width: 3 }

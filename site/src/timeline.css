@@ -1,0 +1,121 @@
+.timeline {
+  --row: 19px;
+  --tab: 1.4rem;
+  --name: 8.6rem;
+  --crew: 2.7rem;
+  --hatching: repeating-linear-gradient(135deg, #fffd 0 2px, #3a2a4d55 2px 4px);
+  padding: 2.1rem 0.75rem 0.6rem;
+  overflow: clip;
+}
+
+.chart { position: relative }
+
+/* A layer lies over the tracks of all the rows. */
+.layer {
+  position: absolute;
+  inset: 0 0 0 calc(var(--tab) + var(--name) + var(--crew));
+  pointer-events: none;
+}
+
+.mark, .pin { position: absolute; inset-block: 0; transition: left 0.5s }
+.mark { border-left: 1px solid #f0e7d4; color: var(--faint-ink) }
+.pin { border-left: 2px solid var(--pin); translate: -1px }
+.nap { --pin: var(--royal) }
+
+.mark span, .pin span {
+  position: absolute;
+  bottom: 100%;
+  translate: -50%;
+  padding: 2px 9px;
+  font-size: 0.72rem;
+  white-space: nowrap;
+}
+
+.pin span {
+  border-radius: 1rem;
+  background: var(--pin);
+  box-shadow: -14px 0 6px var(--paper), 14px 0 6px var(--paper);
+  color: white;
+  font-weight: 700;
+}
+
+.wing { position: relative; padding-left: var(--tab); box-shadow: 0 -1px var(--rule) }
+
+.wing-name {
+  position: absolute;
+  inset: 2px auto 3px 0;
+  border-radius: 5px;
+  background: var(--wall);
+  font: 700 0.62rem/1.2rem var(--font-sans);
+  letter-spacing: 0.08em;
+  text-align: center;
+  text-transform: uppercase;
+  writing-mode: vertical-rl;
+  rotate: 180deg;
+}
+
+.chore {
+  display: grid;
+  grid-template-columns: var(--name) var(--crew) 1fr;
+  gap: 0;
+  align-items: center;
+  width: 100%;
+  height: var(--row);
+  min-height: 0;
+  padding: 0;
+  border-radius: 4px;
+  color: var(--faint-ink);
+  font-size: 0.8rem;
+  text-align: left;
+  cursor: pointer;
+}
+
+.chore:hover { background: #5b3a8e12 }
+.critical { color: var(--ink); font-weight: 700 }
+.name { padding-left: 0.25rem; overflow: hidden; text-overflow: ellipsis; white-space: nowrap }
+.crew { display: flex; gap: 1px }
+.track { position: relative; height: 100% }
+
+.servant {
+  width: 8px;
+  height: 12px;
+  background:
+    radial-gradient(circle at 50% 2.5px, currentColor 2.2px, transparent 2.7px),
+    radial-gradient(4px 6.5px at 50% 100%, currentColor 92%, transparent);
+}
+
+.bar, .slack { position: absolute; transition: left 0.5s, width 0.5s, background-color 0.5s }
+.slack { inset-block: 36%; background: var(--wing); opacity: 0.25 }
+
+.bar {
+  inset-block: 16%;
+  display: flex;
+  gap: 1px;
+  align-items: center;
+  padding-right: 2px;
+  overflow: hidden;
+  border-radius: 4px;
+  background: var(--wing);
+}
+
+.critical .bar, .longest { background: var(--gold); outline: 1.5px solid var(--dark-gold) }
+.paperwork { background: var(--hatching) }
+.bar .paperwork { flex: none; height: 100%; margin-right: auto }
+.seal { flex: none; width: 7px; height: 7px; border-radius: 50%; background: var(--tape) }
+
+.legend {
+  display: flex;
+  flex-wrap: wrap;
+  gap: 0.2rem 1.2rem;
+  justify-content: center;
+  margin: 0;
+  padding: 0.55rem 0 0;
+  border-top: 1px solid var(--rule);
+  color: var(--faint-ink);
+  font-size: 0.75rem;
+}
+
+.legend li { display: flex; gap: 0.4rem; align-items: center; margin: 0 }
+.sample { width: 22px; height: 10px; border-radius: 3px }
+.spare { height: 5px; background: #cfdaf0 }
+.tape { height: 3px; background: var(--tape) }

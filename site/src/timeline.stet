@@ -1,0 +1,85 @@
+// The afternoon as a chart, with a row for each chore.
+import ./chores { Chore, Wing }
+import ./links { Links }
+import ./reign
+import ./ruler { Ruler }
+import ./words { clock_face }
+
+live scale = Ruler(reign.schedule.end)
+
+pub view Timeline() {
+  <section class="timeline paper" aria-label="The afternoon's chores">
+    <div class="chart">
+      <div class="layer" aria-hidden="true">
+        for mark in @scale.marks() {
+          <div class="mark" style.left="{@scale.percent(mark)}%">
+            <span>{clock_face(mark)}</span>
+          </div>
+        }
+        <Links scale={@scale}/>
+      </div>
+      for wing in Wing.all {
+        <div class="wing" data-wing={wing.name} role="group" aria-label={wing.title}>
+          <span class="wing-name">{wing.title}</span>
+          for chore in wing.chores() { <ChoreRow chore={chore}/> }
+        </div>
+      }
+      <div class="layer">
+        <div class="pin nap" style.left="{@scale.percent(reign.schedule.end)}%">
+          <span>"Nap {clock_face(reign.schedule.end)}"</span>
+        </div>
+      </div>
+    </div>
+    <Legend/>
+  </section>
+}
+
+view ChoreRow(chore: Chore) {
+  live crew = reign.game.palace.job(chore).crew
+
+  <button
+    class="plain chore"
+    id={chore.name}
+    aria-label={chore.title}
+    class.critical={reign.slacks[Int(chore)] == 0}
+  >
+    <span class="name">{chore.title}</span>
+    <span class="crew">
+      for _ in 0..@crew { <i class="servant"></i> }
+    </span>
+    <span class="track"><Bar chore={chore}/></span>
+  </button>
+}
+
+view Bar(chore: Chore) {
+  live span = reign.schedule.spans[Int(chore)]
+  live job = reign.game.palace.job(chore)
+
+  <span
+    class="slack"
+    style.left="{@scale.percent(@span.finish)}%"
+    style.width="{@scale.percent(reign.slacks[Int(chore)])}%"
+  ></span>
+  <span
+    class="bar"
+    style.left="{@scale.percent(@span.start)}%"
+    style.width="{@scale.percent(@job.duration())}%"
+  >
+    <span
+      class="paperwork"
+      style.width="{Int(@job.paperwork) * 60 * 100 / @job.duration()}%"
+    ></span>
+    for _ in 0..reign.game.level(:fuss(chore)) { <i class="seal"></i> }
+  </span>
+}
+
+view Legend() {
+  <ul class="legend">
+    <li><i class="sample longest"></i>"Longest chain"</li>
+    <li><i class="sample spare"></i>"Time to spare"</li>
+    <li><i class="servant"></i>"Servant"</li>
+    <li><i class="seal"></i>"Fuss"</li>
+    <li><i class="sample paperwork"></i>"Paperwork"</li>
+    <li><i class="sample tape"></i>"Red tape"</li>
+  </ul>
+}
