@@ -34,6 +34,7 @@
   padding: 1rem;
 }
 
+aside { position: sticky; top: 4.4rem; padding: 0.75rem }
 .paper { background: var(--paper); border: 1px solid var(--rule); border-radius: 12px }
 
 @media (prefers-reduced-motion: reduce) {

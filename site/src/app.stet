@@ -1,7 +1,15 @@
+import widgets/toasts
+import ./desk { Desk }
+import ./status_bar { StatusBar }
 import ./timeline { Timeline }
 
 view Page() {
   <div class="page light">
-    <main class="board"><Timeline/></main>
+    <StatusBar/>
+    <main class="board">
+      <Timeline/>
+      <aside class="paper"><Desk/></aside>
+    </main>
+    <toasts.ToastList/>
   </div>
 }

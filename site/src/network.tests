@@ -18,9 +18,15 @@ test "two waits that are each allowed can't both be had if they make a circle" {
   expect network.link(:gather_down, :taste_milk) fails Circle { .. }
 }
 
-// A slow search that knows nothing of ranks.
+// A plain search that knows nothing of ranks.
 fn waits_for(network: Network, chore: Chore, other: Chore) -> Bool {
-  chore == other or network.needs(chore).any(need => waits_for(network, need, other))
+  var seen = Set<Chore>(), pending: List<Chore> = [chore]
+  while pending.pop() is some(next) {
+    if not seen.has(next) { pending.extend(network.needs(next)) }
+    seen.add(next)
+  }
+
+  seen.has(other)
 }
 
 test "just the circular waits are refused" (links: List<(Chore, Chore)>) {

@@ -71,6 +71,7 @@
 }
 
 .chore:hover { background: #5b3a8e12 }
+.chore[aria-pressed="true"] { background: #5b3a8e1c; box-shadow: inset 0 0 0 1.5px var(--royal) }
 .critical { color: var(--ink); font-weight: 700 }
 .name { padding-left: 0.25rem; overflow: hidden; text-overflow: ellipsis; white-space: nowrap }
 .crew { display: flex; gap: 1px }
@@ -99,6 +100,7 @@
 }
 
 .critical .bar, .longest { background: var(--gold); outline: 1.5px solid var(--dark-gold) }
+.outline { position: absolute; inset-block: 10%; border: 1.5px dashed var(--ink); border-radius: 4px }
 .paperwork { background: var(--hatching) }
 .bar .paperwork { flex: none; height: 100%; margin-right: auto }
 .seal { flex: none; width: 7px; height: 7px; border-radius: 50%; background: var(--tape) }

@@ -1,5 +1,6 @@
 // The afternoon as a chart, with a row for each chore.
 import ./chores { Chore, Wing }
+import ./drafting
 import ./links { Links }
 import ./reign
 import ./ruler { Ruler }
@@ -42,12 +43,14 @@ view ChoreRow(chore: Chore) {
     id={chore.name}
     aria-label={chore.title}
     class.critical={reign.slacks[Int(chore)] == 0}
+    aria-pressed={chore == drafting.selected}
+    on.click={drafting.select(chore)}
   >
     <span class="name">{chore.title}</span>
     <span class="crew">
       for _ in 0..@crew { <i class="servant"></i> }
     </span>
-    <span class="track"><Bar chore={chore}/></span>
+    <span class="track"><Bar chore={chore}/><Outline chore={chore}/></span>
   </button>
 }
 
@@ -71,6 +74,20 @@ view Bar(chore: Chore) {
     ></span>
     for _ in 0..reign.game.level(:fuss(chore)) { <i class="seal"></i> }
   </span>
+}
+
+// Where the bar would go, if the decree that's being weighed would move it.
+view Outline(chore: Chore) {
+  offer = drafting.preview else return
+  span = offer.schedule.spans[Int(chore)]
+
+  if span != reign.schedule.spans[Int(chore)] {
+    <span
+      class="outline"
+      style.left="{@scale.percent(span.start)}%"
+      style.width="{@scale.percent(Int(span.finish) - span.start)}%"
+    ></span>
+  }
 }
 
 view Legend() {

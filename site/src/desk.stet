@@ -1,0 +1,91 @@
+// The selected chore, and the decrees that could slow it down.
+import icons { Icon }
+import ./chores { Chore }
+import ./decrees { Decree, fuss_work, office_paperwork, top_level }
+import ./drafting
+import ./offer { offer_for }
+import ./reign
+import ./wording { wording }
+import ./words { clock_face, cookie_count, quoted, time_span }
+
+pub view Desk() {
+  live chore = drafting.selected
+  live work = fuss_work(reign.game.level(:fuss(@chore)))
+
+  <div class="desk" data-wing={@chore.wing.name}>
+    <Summary chore={@chore}/>
+    <DecreeCard
+      id="fuss"
+      kind="Fuss"
+      decree={:fuss(@chore)}
+      effect="{@work} min more work, which its servants share."
+    />
+    <DecreeCard
+      id="office"
+      kind="Office"
+      decree={:office(@chore.wing)}
+      effect="{office_paperwork} min of paperwork on every {@chore.wing.name} chore."
+    />
+  </div>
+}
+
+view Summary(chore: Chore) {
+  live job = reign.game.palace.job(chore)
+  live slack = reign.slacks[Int(chore)]
+  live needs = reign.game.palace.needs(chore).map(quoted).join(" and ")
+
+  <header>
+    <h2>{chore.title}</h2>
+    <span class="standing" class.matters={@slack == 0}>
+      if @slack == 0 { "On the longest chain" } else { "{time_span(@slack)} to spare" }
+    </span>
+    <p class="facts">
+      "Takes {@job.crew.with_noun("servant", "servants")} {time_span(@job.duration())}. "
+      "Starts at {clock_face(reign.schedule.start(chore))}, "
+      if @needs.is_empty() { "right after lunch." } else { "after {@needs}." }
+    </p>
+  </header>
+}
+
+view DecreeCard(id: HtmlName, kind: Str, decree: Decree, effect: Str) {
+  live available = offer_for(reign.game, decree)
+
+  <button
+    id={id}
+    class="plain decree"
+    disabled={@available is none}
+    on.click={drafting.seal(decree)}
+    on.pointerenter={drafting.weigh(decree)}
+    on.pointerleave={drafting.weigh(none)}
+    on.focus={drafting.weigh(decree)}
+    on.blur={drafting.weigh(none)}
+  >
+    if @available is some(offer) {
+      <span class="kind">
+        "{kind} {offer.level + 1} of {top_level}"
+        if offer.is_half_price() { <em>" · half price today"</em> }
+      </span>
+      <strong>{wording(decree, offer.level)}</strong>
+      <span class="effect">{effect}</span>
+      <span class="outcome" class.matters={offer.delay > 0}>
+        if offer.delay > 0 { "Nap {time_span(offer.delay)} later" } else { "Nap no later" }
+      </span>
+      <Price cookies={offer.price}/>
+    } else {
+      <span class="kind">"{kind}: all {top_level} decreed"</span>
+      <span class="effect">"Even the King can't think of another."</span>
+    }
+  </button>
+}
+
+view Price(cookies: Int) {
+  <span
+    class="price"
+    class.too-dear={cookies > reign.game.cookies}
+    role="img"
+    aria-label={cookie_count(cookies)}
+  >
+    <Icon name={icons.cookie}/>
+    "{cookies}"
+  </span>
+}

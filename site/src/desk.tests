@@ -1,0 +1,62 @@
+import test_tabs { css, open_tab }
+import ./helpers { read }
+
+with test_tabs
+
+test "a second pillow inspection costs and delays what its card says" {
+  tab = open_tab("/")
+  expect read(tab, "#fuss > *")
+    == "Fuss 1 of 3 · half price today | Require a second pillow inspection"
+      + " | 6 min more work, which its servants share. | Nap 6 min later | 15"
+  tab.click(css("#fuss"))
+  expect read(tab, "#cookies, #nap") == "35 | 1:37"
+  expect read(tab, ".facts") == "Takes 1 servant 11 min. Starts at 1:12, after “Stuff the pillows”."
+  expect tab.count(css("#inspect_pillows .seal")) == 1
+}
+
+test "a fuss off the longest chain only uses up time to spare" {
+  tab = open_tab("/")
+  tab.click("Warm the milk")
+  expect read(tab, ".standing, #fuss .outcome") == "7 min to spare | Nap no later"
+  tab.click(css("#fuss"))
+  expect read(tab, "#cookies, #nap, .standing") == "20 | 1:31 | 4 min to spare"
+}
+
+test "a fuss that's longer than the time to spare moves the longest chain" {
+  tab = open_tab("/")
+  tab.click("Wash the sheets")
+  expect read(tab, "#fuss .outcome") == "Nap 30 s later"
+  tab.click(css("#fuss"))
+  expect read(tab, "[data-wing=laundry] .critical .name")
+    == "Pump the water | Wash the sheets | Dry the sheets"
+  expect tab.count(css("#inspect_pillows.critical")) == 0
+}
+
+test "a decree that's too dear changes nothing" {
+  tab = open_tab("/")
+
+  // Five of the bedroom's six chores are on the longest chain.
+  expect read(tab, "#office .outcome, #office .too-dear") == "Nap 10 min later | 60"
+  tab.click(css("#office"))
+  expect tab.is_visible("The jar is 10 cookies short.")
+  expect read(tab, "#cookies, #nap") == "50 | 1:31"
+}
+
+test "decrees are repealed one at a time, for what they cost" {
+  tab = open_tab("/")
+  tab.double_click(css("#fuss"))
+  expect read(tab, "#cookies, #nap") == "5 | 1:47"
+  tab.click("Repeal")
+  expect read(tab, "#cookies, #nap") == "35 | 1:37"
+  tab.click("Repeal")
+  expect read(tab, "#cookies, #nap") == "50 | 1:31" and tab.is_disabled("Repeal")
+}
+
+test "pointing at a decree outlines the chores that it would move" {
+  tab = open_tab("/")
+  tab.hover(css("#fuss"))
+  expect tab.count(css(".outline")) == 4
+  expect tab.attribute(css("#make_bed .outline"), "style") == "left: 58.75%; width: 12.5%;"
+  tab.hover("Find Teddy")
+  expect tab.count(css(".outline")) == 0
+}

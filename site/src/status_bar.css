@@ -1,0 +1,32 @@
+.status-bar {
+  position: sticky;
+  top: 0;
+  z-index: 3;
+  display: flex;
+  gap: 0.4rem 1.1rem;
+  align-items: center;
+  padding: 0.45rem max(1rem, 50% - 43rem);
+  background: var(--ink);
+  color: var(--paper);
+}
+
+dl { display: flex; gap: 1.6rem; margin: 0 }
+dt { color: #cbbde0; font-size: 0.62rem; letter-spacing: 0.09em; text-transform: uppercase }
+
+dd {
+  margin: 0;
+  font: 700 1.4rem/1.1 var(--font-heading);
+  font-variant-numeric: lining-nums tabular-nums;
+  white-space: nowrap;
+}
+
+dd small { color: #cbbde0; font-size: 0.85rem; font-weight: 400 }
+#cookies { display: flex; gap: 0.25rem; align-items: center; min-width: 3.9rem; color: var(--gold) }
+
+progress { flex: 1; min-width: 0; height: 0.7rem; background: #ffffff26 }
+progress::-webkit-progress-bar { background: none }
+progress::-webkit-progress-value { background: var(--gold); transition: width 0.5s }
+progress::-moz-progress-bar { background: var(--gold) }
+
+.buttons { display: flex; gap: 0.5rem; width: 23.5rem }
+.repeal { border-color: #ffffff55; background: none; color: inherit }
