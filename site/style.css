@@ -24,6 +24,8 @@
 [data-wing="library"] { --wing: #a78bd0; --wall: #ebe2f8 }
 [data-wing="bedroom"] { --wing: #dd8aab; --wall: #fbe1ea }
 
+h1, h2 { font-family: var(--font-heading); font-variant-numeric: lining-nums; letter-spacing: 0 }
+
 .board {
   display: grid;
   grid-template-columns: minmax(0, 1fr) 23.5rem;

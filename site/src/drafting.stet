@@ -18,6 +18,8 @@ pub fn select(chore: Chore) {
   @weighed = none
 }
 
+pub fn put_down() { @weighed = none }
+
 pub fn weigh(decree: Decree?) { @weighed = decree }
 
 pub fn seal(decree: Decree) {

@@ -1,7 +1,7 @@
 // A month of afternoons: the cookie jar, the statute book and the diary.
 import ./chores { Chore }
 import ./decrees { Decree, top_level }
-import ./nanny { Reassignment, best_reassignment, reassigned }
+import ./nanny { Reassignment, best_reassignment, end_after, reassigned }
 import ./palace { Palace, Seconds }
 import ./schedule { Schedule }
 
@@ -104,6 +104,18 @@ pub fn Game.repeal(edit self) {
   @cookies += statute.price
 }
 
+pub fn Game.would_end_with(self, today: Entry) -> Bool {
+  today.end >= supper or @day() == days_in_month
+}
+
+// How today will go, if nothing more is decreed.
+pub fn Game.forecast(self) -> Entry {
+  afternoon = Entry { end: Schedule(@palace).end }
+  if @would_end_with(afternoon) { return afternoon }
+  move = best_reassignment(@palace) else return afternoon
+  Entry { ..afternoon, move, saved: Int(afternoon.end) - end_after(@palace, move) }
+}
+
 // Plays the afternoon, and then the night unless the game is over.
 pub fn Game.play_day(edit self) {
   require not @is_over()
@@ -116,14 +128,8 @@ pub fn Game.play_day(edit self) {
     identical(@palace, before)
   }
 
-  var entry = Entry { end: Schedule(@palace).end }
-  is_last = entry.end >= supper or @day() == days_in_month
-  if not is_last and best_reassignment(@palace) is some(move) {
-    @palace = reassigned(@palace, move)
-    entry.move = move
-    entry.saved = Int(entry.end) - Schedule(@palace).end
-  }
-
+  entry = @forecast()
+  if entry.move is some(move) { @palace = reassigned(@palace, move) }
   @cookies += entry.earnings()
   @diary.push(entry)
   @drafts.clear()

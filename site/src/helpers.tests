@@ -2,3 +2,11 @@ import test_tabs { BrowserTab, css }
 
 // The text of everything that matches, in one line.
 pub fn read(tab: BrowserTab, selector: Str) -> Text { tab.texts(css(selector)).join(" | ") }
+
+pub fn play_days(tab: BrowserTab, days: Int) {
+  for _ in 0..days {
+    tab.click("Refuse to nap!")
+    tab.click("Skip ahead")
+    tab.click("Wake up")
+  }
+}

@@ -1,13 +1,73 @@
-// The page's state: the game that's being played, and what's derived from it.
+// The game that's being played, and how far through the day the page has got.
 import ./decrees { Decree }
 import ./game { Game, Refusal }
 import ./schedule { Schedule }
 
-pub var game = Game()
+pub type Phase = morning | afternoon | night | ended
 
+// A day is played all at once, and then acted out, so that nothing can interrupt it halfway.
+// Until the next morning, `replayed` has the game as it was at lunch.
+var latest = Game()
+var replayed: Game? = none
+var replay_clock = 0
+
+// These are what the page shows. `now` is in seconds after lunch.
+pub live game = @replayed else @latest
 pub live schedule = Schedule(@game.palace)
 pub live slacks = @schedule.slacks(@game.palace)
+pub live now = if @phase == :ended { Int(@schedule.end) } else { @replay_clock }
+pub live cookies = @game.cookies + @replay_clock / 60
+pub live diary = if @phase == :afternoon { @game.diary } else { @latest.diary }
+pub live can_repeal = @latest.can_repeal()
 
-pub fn enact(decree: Decree) fails Refusal { @game.enact(decree) }
+pub live phase: Phase = if @replayed is not none {
+  if @replay_clock < @schedule.end { :afternoon } else { :night }
+} else {
+  if @latest.is_over() { :ended } else { :morning }
+}
 
-pub fn repeal() { @game.repeal() }
+pub fn enact(decree: Decree) fails Refusal {
+  if @phase == :morning { @latest.enact(decree) }
+}
+
+pub fn repeal() { @latest.repeal() }
+
+pub fn begin_afternoon() {
+  if @phase != :morning { return }
+  @replayed = @latest
+  @latest.play_day()
+}
+
+pub fn end_afternoon() {
+  if @phase != :afternoon { return }
+  if @latest.is_over() { end_replay() } else { @replay_clock = @schedule.end }
+}
+
+pub fn end_replay() {
+  @replayed = none
+  @replay_clock = 0
+}
+
+pub fn start_over() {
+  end_replay()
+  @latest = Game()
+}
+
+task run_clock {
+  run while @phase == :afternoon
+
+  // An afternoon plays for four seconds, and one more for each hour in it.
+  end = Int(@schedule.end)
+  length_ms = 4000 + end * 1000 / 3600
+  var played_ms = 0, last_frame = await Window.next_frame()
+  while played_ms < length_ms {
+    @replay_clock = end * played_ms / length_ms
+    frame = await Window.next_frame()
+
+    // A hidden tab gets no frames, and goes on from where it was.
+    played_ms += (frame - last_frame).round().to_int_clamped(1, 250)
+    last_frame = frame
+  }
+
+  end_afternoon()
+}

@@ -11,6 +11,10 @@ pub fn Schedule.start(self, chore: Chore) -> Seconds { @spans[Int(chore)].start 
 
 pub fn Schedule.finish(self, chore: Chore) -> Seconds { @spans[Int(chore)].finish }
 
+pub fn Schedule.is_under_way(self, chore: Chore, now: Int) -> Bool {
+  @start(chore) <= now < @finish(chore)
+}
+
 // The chore takes its full time and never starts before a prerequisite has finished. Nor does it
 // dawdle: it starts at lunch, or just as a prerequisite finishes.
 spec fn is_on_time(palace: Palace, spans: [Span], chore: Chore) -> Bool {

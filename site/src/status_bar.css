@@ -23,10 +23,13 @@ dd {
 dd small { color: #cbbde0; font-size: 0.85rem; font-weight: 400 }
 #cookies { display: flex; gap: 0.25rem; align-items: center; min-width: 3.9rem; color: var(--gold) }
 
-progress { flex: 1; min-width: 0; height: 0.7rem; background: #ffffff26 }
-progress::-webkit-progress-bar { background: none }
+progress { flex: 1; min-width: 0; height: 0.7rem; border: 0; background: #ffffff26 }
+progress::-webkit-progress-bar { height: 100%; background: none }
 progress::-webkit-progress-value { background: var(--gold); transition: width 0.5s }
 progress::-moz-progress-bar { background: var(--gold) }
 
 .buttons { display: flex; gap: 0.5rem; width: 23.5rem }
 .repeal { border-color: #ffffff55; background: none; color: inherit }
+#advance { flex: 1; height: 2.5rem; border: 0; background: var(--gold); color: var(--ink); font: 700 1.2rem var(--font-heading) }
+#advance:hover { background: #ffd163 }
+button:focus-visible { outline: 2px solid white; outline-offset: 2px }

@@ -1,5 +1,6 @@
 // The day, the cookie jar and the hour of the nap.
 import icons { Icon }
+import ./drafting
 import ./game { days_in_month, supper }
 import ./reign
 import ./words { clock_face }
@@ -11,16 +12,48 @@ pub view StatusBar() {
         <dt>"Day"</dt><dd id="day">"{reign.game.day()}" <small>" of {days_in_month}"</small></dd>
       </div>
       <div>
-        <dt>"Cookies"</dt><dd id="cookies"><Icon name={icons.cookie}/>"{reign.game.cookies}"</dd>
+        <dt>"Cookies"</dt><dd id="cookies"><Icon name={icons.cookie}/>"{reign.cookies}"</dd>
       </div>
       <div><dt>"Nap at"</dt><dd id="nap">{clock_face(reign.schedule.end)}</dd></div>
     </dl>
     <progress aria-label="The way to supper" max={supper} value={reign.schedule.end}></progress>
     <dl><div><dt>"Supper"</dt><dd>{clock_face(supper)}</dd></div></dl>
     <div class="buttons">
-      <button class="repeal" disabled={not reign.game.can_repeal()} on.click={reign.repeal()}>
+      <button class="repeal" disabled={not reign.can_repeal} on.click={reign.repeal()}>
         <Icon name={icons.undo_2}/>"Repeal"
       </button>
+      <AdvanceButton/>
     </div>
   </div>
+}
+
+// One button leads through the whole day, so that it keeps the focus.
+view AdvanceButton() {
+  <button
+    id="advance"
+    on.click={advance(event)}
+    on.keydown.enter={if event.repeat { event.prevent_default() }}
+  >
+    {advance_label(reign.phase)}
+  </button>
+}
+
+table advance_label(phase: reign.Phase) -> Str {
+  :morning   => "Refuse to nap!"
+  :afternoon => "Skip ahead"
+  :night     => "Wake up"
+  :ended     => "Begin a new month"
+}
+
+fn advance(click: PointerEvent) {
+  match reign.phase {
+    :afternoon => reign.end_afternoon()
+    :night => reign.end_replay()
+    // The second half of a double click mustn't do anything that can't be undone.
+    _ if click.click_count > 1 => {}
+    :morning => reign.begin_afternoon()
+    :ended => reign.start_over()
+  }
+
+  drafting.put_down()
 }

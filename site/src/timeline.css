@@ -2,7 +2,7 @@
   --row: 19px;
   --tab: 1.4rem;
   --name: 8.6rem;
-  --crew: 2.7rem;
+  --crew: 3.3rem;
   --hatching: repeating-linear-gradient(135deg, #fffd 0 2px, #3a2a4d55 2px 4px);
   padding: 2.1rem 0.75rem 0.6rem;
   overflow: clip;
@@ -20,6 +20,7 @@
 .mark, .pin { position: absolute; inset-block: 0; transition: left 0.5s }
 .mark { border-left: 1px solid #f0e7d4; color: var(--faint-ink) }
 .pin { border-left: 2px solid var(--pin); translate: -1px }
+.future { position: absolute; inset: 0; border-left: 2px solid var(--tape); background: #fffcf4b8 }
 .nap { --pin: var(--royal) }
 
 .mark span, .pin span {
@@ -75,6 +76,7 @@
 .critical { color: var(--ink); font-weight: 700 }
 .name { padding-left: 0.25rem; overflow: hidden; text-overflow: ellipsis; white-space: nowrap }
 .crew { display: flex; gap: 1px }
+.moved, .change { color: var(--tape); font: 700 0.65rem/12px var(--font-sans) }
 .track { position: relative; height: 100% }
 
 .servant {

@@ -8,6 +8,12 @@ import ./words { clock_face }
 
 live scale = Ruler(reign.schedule.end)
 
+live last_move = if reign.phase == :morning and reign.diary.last() is some(entry) {
+  entry.move
+} else {
+  none
+}
+
 pub view Timeline() {
   <section class="timeline paper" aria-label="The afternoon's chores">
     <div class="chart">
@@ -26,6 +32,9 @@ pub view Timeline() {
         </div>
       }
       <div class="layer">
+        if reign.phase == :afternoon {
+          <div class="future" style.left="{@scale.percent(reign.now)}%"></div>
+        }
         <div class="pin nap" style.left="{@scale.percent(reign.schedule.end)}%">
           <span>"Nap {clock_face(reign.schedule.end)}"</span>
         </div>
@@ -49,6 +58,8 @@ view ChoreRow(chore: Chore) {
     <span class="name">{chore.title}</span>
     <span class="crew">
       for _ in 0..@crew { <i class="servant"></i> }
+      if @last_move?.to == chore { <small class="moved">"+1"</small> }
+      if @last_move?.from == chore { <small class="moved">"−1"</small> }
     </span>
     <span class="track"><Bar chore={chore}/><Outline chore={chore}/></span>
   </button>
@@ -95,6 +106,7 @@ view Legend() {
     <li><i class="sample longest"></i>"Longest chain"</li>
     <li><i class="sample spare"></i>"Time to spare"</li>
     <li><i class="servant"></i>"Servant"</li>
+    <li><small class="change">"+1"</small>"Moved by Nanny"</li>
     <li><i class="seal"></i>"Fuss"</li>
     <li><i class="sample paperwork"></i>"Paperwork"</li>
     <li><i class="sample tape"></i>"Red tape"</li>

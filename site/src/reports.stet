@@ -1,0 +1,56 @@
+// What takes the desk's place during the afternoon and the night, and Nanny's plan beneath it.
+import ./chores { Chore }
+import ./game { Entry }
+import ./nanny { Reassignment }
+import ./reign
+import ./words { clock_face, cookie_count, quoted, time_span }
+
+pub view Forecast() {
+  live tonight = reign.game.forecast()
+
+  <p class="forecast">
+    if reign.game.would_end_with(@tonight) {
+      "This afternoon is the last. Nanny can do no more."
+    } else if @tonight.move is some(move) {
+      "Tonight Nanny will save " <b>{time_span(@tonight.saved)}</b> " by moving {describe(move)}."
+    } else {
+      <b>"Nanny is stumped."</b> " No single move would save her any time tonight."
+    }
+  </p>
+}
+
+pub view AfternoonReport() {
+  live under_way = Chore.all.filter(chore => reign.schedule.is_under_way(chore, reign.now))
+  live done = Chore.all.count(chore => reign.schedule.finish(chore) <= reign.now)
+
+  <div class="report">
+    <h2>"{clock_face(reign.now)}, and still awake"</h2>
+    <p class="earned">"+{cookie_count(reign.now / 60)}"</p>
+    <p>"{@done} of {Chore.all.size} chores done. Under way:"</p>
+    <ul>
+      for chore in @under_way { <li data-wing={chore.wing.name}>{chore.title}</li> }
+    </ul>
+  </div>
+}
+
+pub view NightReport(entry: Entry) {
+  live last = Chore.all.filter(chore => reign.schedule.finish(chore) == entry.end)
+
+  <div class="report">
+    <h2>"Asleep at {clock_face(entry.end)}"</h2>
+    <p class="earned">"+{cookie_count(entry.earnings())}"</p>
+    <p>"The whole palace was waiting on {@last.map(quoted).join(" and ")}."</p>
+    <p class="overnight">
+      if entry.move is some(move) {
+        "By candlelight, Nanny moves {describe(move)}. That saves her "
+        <b>{time_span(entry.saved)}</b> "."
+      } else {
+        "Nanny paces all night, but finds no move that would save her a second."
+      }
+    </p>
+  </div>
+}
+
+fn describe(move: Reassignment) -> Text {
+  "a servant from {quoted(move.from)} to {quoted(move.to)}"
+}
