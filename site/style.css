@@ -33,7 +33,7 @@ h1, h2 { font-family: var(--font-heading); font-variant-numeric: lining-nums; le
   align-items: start;
   max-width: 88rem;
   margin: 0 auto;
-  padding: 1rem;
+  padding: 1rem 1rem 4.5rem;
 }
 
 aside { position: sticky; top: 4.4rem; padding: 0.75rem }

@@ -1,5 +1,7 @@
 import widgets/toasts
 import ./desk { Desk }
+import ./drafting
+import ./red_tape { CircleRefusal, TapePrompt }
 import ./reign
 import ./reports { AfternoonReport, Forecast, NightReport }
 import ./status_bar { StatusBar }
@@ -12,6 +14,8 @@ view Page() {
       <Timeline/>
       <aside class="paper"><Today/></aside>
     </main>
+    if drafting.is_holding_tape { <TapePrompt/> }
+    if drafting.refused_circle is some(chain) { <CircleRefusal chain={chain}/> }
     <toasts.ToastList/>
   </div>
 }

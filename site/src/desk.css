@@ -31,6 +31,7 @@ h2 { margin: 0 auto 0 0; font-size: 1.15rem }
 }
 
 .decree:hover { background: #ffefc2 }
+.decree[aria-pressed="true"] { border-color: var(--tape); background: #fde8e6; box-shadow: 0 2px var(--tape) }
 .decree:active { translate: 0 2px; box-shadow: none }
 .decree:disabled { border-style: dashed; background: none; box-shadow: none; opacity: 1; cursor: default }
 .decree strong { font: 700 1.02rem/1.2 var(--font-heading) }

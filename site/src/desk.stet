@@ -26,6 +26,7 @@ pub view Desk() {
       decree={:office(@chore.wing)}
       effect="{office_paperwork} min of paperwork on every {@chore.wing.name} chore."
     />
+    <TapeCard chore={@chore}/>
   </div>
 }
 
@@ -75,6 +76,24 @@ view DecreeCard(id: HtmlName, kind: Str, decree: Decree, effect: Str) {
       <span class="kind">"{kind}: all {top_level} decreed"</span>
       <span class="effect">"Even the King can't think of another."</span>
     }
+  </button>
+}
+
+view TapeCard(chore: Chore) {
+  // Red tape costs the same whichever chores it ties.
+  live sample = Decree.red_tape(chore, chore)
+  live level = reign.game.level(@sample)
+
+  <button
+    id="red-tape"
+    class="plain decree"
+    aria-pressed={drafting.is_holding_tape}
+    on.click={drafting.toggle_tape()}
+  >
+    <span class="kind">"Red tape no. {@level + 1}"</span>
+    <strong>"Make it wait for another chore…"</strong>
+    <span class="effect">"Tie the start of one chain to the end of another."</span>
+    <Price cookies={@sample.price(@level, reign.game.day())}/>
   </button>
 }
 

@@ -8,29 +8,49 @@ import ./reign
 import ./words { cookie_count }
 
 pub var selected = Chore.inspect_pillows
+pub var is_holding_tape = false
+pub var refused_circle: List<Chore>? = none
 var weighed: Decree? = none
 
 // The timeline shows this in outline.
 pub live preview = if @weighed is some(decree) { offer_for(reign.game, decree) } else { none }
 
-pub fn select(chore: Chore) {
-  @selected = chore
-  @weighed = none
-}
-
-pub fn put_down() { @weighed = none }
-
 pub fn weigh(decree: Decree?) { @weighed = decree }
 
-pub fn seal(decree: Decree) {
-  @weighed = none
-  reign.enact(decree) catch refusal { explain(refusal) }
+pub fn point_at(chore: Chore) {
+  if @is_holding_tape { weigh(:red_tape(@selected, chore)) }
 }
+
+pub fn pick(chore: Chore) {
+  if not @is_holding_tape {
+    @selected = chore
+  } else if chore == @selected {
+    put_down()
+  } else {
+    seal(:red_tape(@selected, chore))
+  }
+}
+
+pub fn toggle_tape() { @is_holding_tape = not @is_holding_tape }
+
+pub fn put_down() {
+  @weighed = none
+  @is_holding_tape = false
+}
+
+pub fn seal(decree: Decree) {
+  _ = reign.enact(decree) catch refusal { explain(refusal) }
+
+  // After a circle, the King keeps hold of the tape to try another chore.
+  if @refused_circle is none { put_down() }
+}
+
+pub fn dismiss_circle() { @refused_circle = none }
 
 fn explain(refusal: Refusal) {
   match refusal {
     :too_dear(shortfall) => toasts.show("The jar is {cookie_count(shortfall)} short.")
-    :circular(_) => toasts.show("That would make the chores wait in a circle.")
+    :circular(chain) => @refused_circle = chain
     :already_waits => toasts.show("It already has to wait for that.")
     :no_more_room => toasts.show("There's no room for another of those.")
     :month_over => toasts.show("The month is over.")

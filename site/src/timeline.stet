@@ -2,6 +2,7 @@
 import ./chores { Chore, Wing }
 import ./drafting
 import ./links { Links }
+import ./red_tape { TapeTag }
 import ./reign
 import ./ruler { Ruler }
 import ./words { clock_face }
@@ -46,6 +47,7 @@ pub view Timeline() {
 
 view ChoreRow(chore: Chore) {
   live crew = reign.game.palace.job(chore).crew
+  live is_tagged = drafting.is_holding_tape and chore != drafting.selected
 
   <button
     class="plain chore"
@@ -53,7 +55,11 @@ view ChoreRow(chore: Chore) {
     aria-label={chore.title}
     class.critical={reign.slacks[Int(chore)] == 0}
     aria-pressed={chore == drafting.selected}
-    on.click={drafting.select(chore)}
+    aria-describedby={if @is_tagged { "tag-{chore.name}" } else { none }}
+    on.click={drafting.pick(chore)}
+    on.pointerenter={drafting.point_at(chore)}
+    on.pointerleave={drafting.weigh(none)}
+    on.focus={drafting.point_at(chore)}
   >
     <span class="name">{chore.title}</span>
     <span class="crew">
@@ -61,7 +67,11 @@ view ChoreRow(chore: Chore) {
       if @last_move?.to == chore { <small class="moved">"+1"</small> }
       if @last_move?.from == chore { <small class="moved">"−1"</small> }
     </span>
-    <span class="track"><Bar chore={chore}/><Outline chore={chore}/></span>
+    <span class="track">
+      <Bar chore={chore}/>
+      <Outline chore={chore}/>
+      if @is_tagged { <TapeTag need={chore}/> }
+    </span>
   </button>
 }
 

@@ -1,0 +1,60 @@
+// What the page says while the King picks a chore to wait for, and when he picks a circle.
+import widgets/dialog
+import ./chores { Chore }
+import ./drafting
+import ./offer { Offer }
+import ./reign
+import ./words { quoted, time_span }
+
+type Verdict = later(Int) | no_later | circular | already_waits
+
+fn verdict_on(need: Chore) -> Verdict {
+  offer = Offer(reign.game, :red_tape(drafting.selected, need)) catch refusal {
+    return if refusal is :circular(_) { :circular } else { :already_waits }
+  }
+
+  if offer.delay > 0 { :later(offer.delay) } else { :no_later }
+}
+
+// What would come of making the selected chore wait for this one.
+pub view TapeTag(need: Chore) {
+  live verdict = verdict_on(need)
+
+  <span
+    id="tag-{need.name}"
+    class="tag"
+    class.matters={@verdict is :later(_)}
+    class.circular={@verdict == :circular}
+  >
+    match @verdict {
+      :later(delay) => "+{time_span(delay)}"
+      :no_later => "no later"
+      :circular => "circular"
+      :already_waits => "already waits"
+    }
+  </span>
+}
+
+pub view TapePrompt() {
+  <div class="prompt" role="status">
+    <span>"What shall {quoted(drafting.selected)} wait for? Pick a chore."</span>
+    <button class="small" on.click={drafting.put_down()}>"Cancel"</button>
+  </div>
+}
+
+// The chain runs from the chore that was to wait, to the one that it was to wait for.
+pub view CircleRefusal(chain: List<Chore>) {
+  <dialog.Dialog aria-label="Refused" on.close={drafting.dismiss_circle()}>
+    <h2>"The Chancellor refuses"</h2>
+    <p>
+      "“Sire, they would all be waiting for each other, and there would never be supper either.”"
+    </p>
+    <ol class="circle">
+      <li><b>{chain[0].title}</b> " would wait for"</li>
+      for chore in reverse chain[1..] { <li><b>{chore.title}</b> ", which waits for"</li> }
+      <li><b>{chain[0].title}</b></li>
+    </ol>
+    <p>"No cookies were spent."</p>
+    <button class="primary" on.click={drafting.dismiss_circle()}>"Hmph"</button>
+  </dialog.Dialog>
+}
