@@ -4,11 +4,13 @@ import ./drafting
 import ./red_tape { CircleRefusal, TapePrompt }
 import ./reign
 import ./reports { AfternoonReport, Forecast, NightReport }
+import ./scene { Scene }
 import ./status_bar { StatusBar }
 import ./timeline { Timeline }
 
 view Page() {
   <div class="page light">
+    <Scene/>
     <StatusBar/>
     <main class="board">
       <Timeline/>
