@@ -10,6 +10,7 @@ pub type Phase = morning | afternoon | night | ended
 var latest = Game()
 var replayed: Game? = none
 var replay_clock = 0
+var is_night = false
 
 // These are what the page shows. `now` is in seconds after lunch.
 pub live game = @replayed else @latest
@@ -18,10 +19,11 @@ pub live slacks = @schedule.slacks(@game.palace)
 pub live now = if @phase == :ended { Int(@schedule.end) } else { @replay_clock }
 pub live cookies = @game.cookies + @replay_clock / 60
 pub live diary = if @phase == :afternoon { @game.diary } else { @latest.diary }
+pub live last_move = @diary.last()?.move
 pub live can_repeal = @latest.can_repeal()
 
 pub live phase: Phase = if @replayed is not none {
-  if @replay_clock < @schedule.end { :afternoon } else { :night }
+  if @is_night { :night } else { :afternoon }
 } else {
   if @latest.is_over() { :ended } else { :morning }
 }
@@ -40,12 +42,15 @@ pub fn begin_afternoon() {
 
 pub fn end_afternoon() {
   if @phase != :afternoon { return }
-  if @latest.is_over() { end_replay() } else { @replay_clock = @schedule.end }
+  if @latest.is_over() { return end_replay() }
+  @replay_clock = @schedule.end
+  @is_night = true
 }
 
 pub fn end_replay() {
   @replayed = none
   @replay_clock = 0
+  @is_night = false
 }
 
 pub fn start_over() {

@@ -1,4 +1,17 @@
-.scene { position: relative; overflow: clip; background: linear-gradient(#a9dcf5, #e6f6f7) }
+.scene {
+  position: relative;
+  overflow: clip;
+  background: linear-gradient(transparent, #ffffff66) #b2e0f7;
+  transition: background-color 0.6s, color 0.6s;
+}
+
+.sunset { position: absolute; inset: 0; background: linear-gradient(#f0a9c0, #ffc873 70%) }
+.night { background-color: #1d1c4a; color: var(--paper) }
+.night .sunset { display: none }
+.night h1 em { color: var(--gold) }
+.night .grounds { filter: brightness(0.62) saturate(0.75) }
+.grounds { transition: filter 0.6s }
+.rounds { animation: walk 2.2s ease-in-out }
 
 h1 {
   position: absolute;
@@ -29,6 +42,10 @@ svg {
 .lawn { fill: #6fa85f; stroke: none }
 .ribbon { fill: none; stroke: var(--tape); stroke-width: 3.5; stroke-dasharray: 1; animation: unroll 0.8s }
 .bow { fill: var(--tape) }
+
+@keyframes walk {
+  from { translate: var(--from) }
+}
 
 @keyframes unroll {
   from { stroke-dashoffset: 1 }

@@ -1,11 +1,14 @@
 // The picture at the top of the page: the palace, cut open like a doll's house.
 import ./chores { Chore, Wing }
-import ./floor_plan { ceiling_y, station_x }
+import ./floor_plan { ceiling_y, floor_y, station_x }
+import ./king { SpeechBubble, ThroneHall }
 import ./reign
 import ./rooms { Room }
+import ./sky { Sky }
 
 pub view Scene() {
-  <header class="scene">
+  <header class="scene" class.night={reign.phase == :night}>
+    <div class="sunset" style.opacity={sky.lateness * sky.lateness}></div>
     <h1>"The King Will " <em>"Not"</em> " Nap"</h1>
     <svg
       viewBox="0 0 1280 250"
@@ -13,16 +16,22 @@ pub view Scene() {
       role="img"
       aria-label="The palace and its servants"
     >
-      <path
-        class="hills"
-        d="M-900 250v-40q400-90 800-20q200-90 420-40t480-10t520 40q400-60 900 30v40z"
-      />
-      for wing in Wing.all { <Room wing={wing}/> }
-      for i, statute in reign.game.statutes key i {
-        if statute.decree is :red_tape(chore, need) { <Ribbon from={need} to={chore}/> }
-      }
-      <rect class="lawn" x="-900" y="243" width="3080" height="8"/>
+      <Sky/>
+      <g class="grounds">
+        <path
+          class="hills"
+          d="M-900 250v-40q400-90 800-20q200-90 420-40t480-10t520 40q400-60 900 30v40z"
+        />
+        for wing in Wing.all { <Room wing={wing}/> }
+        for i, statute in reign.game.statutes key i {
+          if statute.decree is :red_tape(chore, need) { <Ribbon from={need} to={chore}/> }
+        }
+        <ThroneHall/>
+        <rect class="lawn" x="-900" y="243" width="3080" height="8"/>
+      </g>
+      <NannyOnHerRounds/>
     </svg>
+    <SpeechBubble/>
   </header>
 }
 
@@ -38,4 +47,35 @@ view Ribbon(from: Chore, to: Chore) {
   for chore in [from, to] {
     <path class="bow" d="M{station_x(chore)} {ceiling_y} l-10-6v12l20-12v12z"/>
   }
+}
+
+// By day she waits beside the throne. By night she leads a servant from one chore to another.
+view NannyOnHerRounds() {
+  if reign.phase == :night and reign.last_move is some(move) {
+    <g
+      class="rounds"
+      style.--from="{station_x(move.from)}px"
+      style.translate="{station_x(move.to)}px"
+    >
+      <circle cy={floor_y - 40} r="48" fill="#ffe9a04d" stroke="none"/>
+      <Nanny/>
+    </g>
+  } else {
+    <g transform="translate(708 0)"><Nanny/></g>
+  }
+}
+
+view Nanny() {
+  <g transform="translate(0 {floor_y})" stroke-width="1.2">
+    <path d="M-17 0l10-36q-5-20 7-20t7 20l10 36z" fill="#3d4a7a"/>
+    <path d="M-10-4l5-31h10l5 31z" fill="white"/>
+    <circle cy="-78" r="6" fill="#d8d4de"/>
+    <circle cy="-64" r="10" fill="#ecb88f"/>
+    <path d="M-10-66a10 9 0 0 1 20 0q-7 0-10-5q-3 5-10 5z" fill="#d8d4de"/>
+    // Her spectacles and her candle.
+    <path d="M-7-64a3 3 0 1 0 6 0h2a3 3 0 1 0 6 0zM-2-57.5h4" fill="white" stroke-width="0.9"/>
+    <path d="M-4-50l-5 9l-8-2" fill="none" stroke="#3d4a7a" stroke-width="4"/>
+    <path d="M-19-44v-11h4v11z" fill="white"/>
+    <path d="M-17-56q-5-3 0-9q5 6 0 9z" fill="#ffb52e" stroke="none"/>
+  </g>
 }

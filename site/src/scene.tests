@@ -22,3 +22,17 @@ test "the servants stand where Nanny put them, and only those who can start are 
   tab.click("Refuse to nap!")
   expect tab.count(css(".working")) == 11
 }
+
+test "the King complains, shouts and sleeps, and Nanny walks to the chore that she helps" {
+  tab = open_tab("/")
+  expect read(tab, ".speech") == "We are NOT tired. And that pillow is lumpy."
+  tab.click("Refuse to nap!")
+  expect tab.attribute(css(".king"), "data-mood") == "shouting"
+  tab.click("Skip ahead")
+  expect tab.attribute(css(".king"), "data-mood") == "asleep"
+
+  // The sock is the laundry's fourth chore, and the down is the garden's last.
+  expect tab.attribute(css(".rounds"), "style") == "--from: 850px; translate: 200px;"
+  tab.click("Wake up")
+  expect read(tab, ".speech") == "Somebody skipped a page. We noticed."
+}

@@ -9,12 +9,6 @@ import ./words { clock_face }
 
 live scale = Ruler(reign.schedule.end)
 
-live last_move = if reign.phase == :morning and reign.diary.last() is some(entry) {
-  entry.move
-} else {
-  none
-}
-
 pub view Timeline() {
   <section class="timeline paper" aria-label="The afternoon's chores">
     <div class="chart">
@@ -64,8 +58,8 @@ view ChoreRow(chore: Chore) {
     <span class="name">{chore.title}</span>
     <span class="crew">
       for _ in 0..@crew { <i class="servant"></i> }
-      if @last_move?.to == chore { <small class="moved">"+1"</small> }
-      if @last_move?.from == chore { <small class="moved">"−1"</small> }
+      if reign.last_move?.to == chore { <small class="moved">"+1"</small> }
+      if reign.last_move?.from == chore { <small class="moved">"−1"</small> }
     </span>
     <span class="track">
       <Bar chore={chore}/>

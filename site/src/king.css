@@ -1,0 +1,31 @@
+.king, .arm { transition: rotate 0.4s }
+.arm { transform-origin: 16px -28px; rotate: 55deg }
+[data-mood="shouting"], [data-mood="feasting"] { animation: tantrum 0.25s infinite alternate ease-in-out }
+[data-mood="feasting"] { animation-duration: 0.7s }
+[data-mood="shouting"] .arm, [data-mood="feasting"] .arm { rotate: -115deg }
+[data-mood="asleep"] { rotate: -14deg }
+[data-mood="asleep"] .arm { rotate: -10deg }
+
+.speech {
+  position: absolute;
+  top: 0.55rem;
+  left: 54.5%;
+  margin: 0;
+  padding: 0.3rem 0.9rem;
+  border: 1.5px solid var(--ink);
+  border-radius: 1.1rem 1.1rem 1.1rem 0;
+  background: white;
+  color: var(--ink);
+  font: italic 700 clamp(0.8rem, 1.3vw, 1.1rem) / 1.2 var(--font-heading);
+  transform-origin: bottom left;
+  animation: blurt 0.25s;
+}
+
+@keyframes tantrum {
+  from { rotate: -4deg }
+  to { rotate: 4deg; translate: 0 -4px }
+}
+
+@keyframes blurt {
+  from { scale: 0.6 }
+}
