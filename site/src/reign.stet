@@ -1,13 +1,17 @@
 // The game that's being played, and how far through the day the page has got.
+import storage
 import ./decrees { Decree }
 import ./game { Game, Refusal }
+import ./saving { Save, save }
 import ./schedule { Schedule }
 
 pub type Phase = morning | afternoon | night | ended
 
+live saved = storage.slot("reign", Save {}, on.outside_change: follow_other_tab())
+
 // A day is played all at once, and then acted out, so that nothing can interrupt it halfway.
 // Until the next morning, `replayed` has the game as it was at lunch.
-var latest = Game()
+var latest: Game = @saved.value.load()
 var replayed: Game? = none
 var replay_clock = 0
 var is_night = false
@@ -29,15 +33,21 @@ pub live phase: Phase = if @replayed is not none {
 }
 
 pub fn enact(decree: Decree) fails Refusal {
-  if @phase == :morning { @latest.enact(decree) }
+  if @phase != :morning { return }
+  @latest.enact(decree)
+  keep()
 }
 
-pub fn repeal() { @latest.repeal() }
+pub fn repeal() {
+  @latest.repeal()
+  keep()
+}
 
 pub fn begin_afternoon() {
   if @phase != :morning { return }
   @replayed = @latest
   @latest.play_day()
+  keep()
 }
 
 pub fn end_afternoon() {
@@ -56,6 +66,14 @@ pub fn end_replay() {
 pub fn start_over() {
   end_replay()
   @latest = Game()
+  keep()
+}
+
+fn keep() { @saved.set(save(@latest)) }
+
+fn follow_other_tab() {
+  end_replay()
+  @latest = @saved.value.load()
 }
 
 task run_clock {

@@ -1,0 +1,31 @@
+// A save has only what the player did. Loading plays that again through the rules, so no save can
+// hold a circle or a cookie that wasn't earned.
+import json { Json }
+import ./decrees { Decree }
+import ./game { Game }
+
+pub data SavedDecree { day: Int, decree: Decree }
+pub data Save { days_played: Int = 0, decrees: List<SavedDecree> = [] }
+pub Save is Json
+
+pub fn save(game: Game) -> Save {
+  decrees = game.statutes.map(statute => SavedDecree { day: statute.day, decree: statute.decree })
+  Save { days_played: game.diary.size, decrees }
+}
+
+// A decree that the rules refuse is left out.
+pub fn Save.load(self) -> Game {
+  var game = Game()
+  while not game.is_over() {
+    for saved in @decrees {
+      if saved.day == game.day() {
+        game.enact(saved.decree) catch _ { continue }
+      }
+    }
+
+    if game.diary.size >= @days_played { break }
+    game.play_day()
+  }
+
+  game
+}

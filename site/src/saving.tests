@@ -1,0 +1,71 @@
+import test_tabs { css, open_tab, wait }
+import ./helpers { play_days, read }
+
+type Step = enact(Decree) | repeal | play_day
+
+test "a game loads as it was saved" (steps: [Step; 10]) {
+  var game = Game()
+  for step in steps {
+    match step {
+      :enact(decree) => game.enact(decree) catch _ { continue }
+      :repeal => game.repeal()
+      :play_day => game.play_day()
+    }
+  }
+
+  expect json.decode<Save>(json.encode(save(game))).load() == game
+}
+
+test "a forged save gets no circle, no free decree and no extra days" {
+  circle = SavedDecree { day: 9, decree: :red_tape(:wake_cow, :milk_cow) }
+  too_dear = SavedDecree { day: 1, decree: :office(:kitchen) }
+  game = Save { days_played: 999, decrees: [circle, too_dear] }.load()
+  expect game.statutes.is_empty() and game.diary.size == 30
+}
+
+test "after a reload, today's decrees can still be repealed" with test_tabs {
+  tab = open_tab("/")
+  play_days(tab, 1)
+  tab.click(css("#fuss"))
+  tab.reload()
+  expect read(tab, "#day, #cookies, #nap") == "2 of 30 | 51 | 1:34"
+  tab.click("Repeal")
+  tab.reload()
+  expect read(tab, "#day, #cookies, #nap") == "2 of 30 | 81 | 1:29"
+}
+
+test "an afternoon that a reload cuts short is paid once, in full" with test_tabs {
+  tab = open_tab("/")
+  tab.click("Refuse to nap!")
+  wait(1s)
+  tab.reload()
+  expect read(tab, "#day, #cookies, #advance") == "2 of 30 | 81 | Refuse to nap!"
+}
+
+test "two tabs play one game, whatever the other was in the middle of" with test_tabs {
+  first = open_tab("/")
+  second = open_tab("/")
+  second.click(css("#red-tape"))
+  first.click("Refuse to nap!")
+  wait(1s)
+  second.click("Taste the milk")
+  wait(10s)
+  for tab in [first, second] {
+    expect read(tab, "#day, #cookies, #nap, #advance") == "2 of 30 | 1 | 1:43 | Refuse to nap!"
+  }
+}
+
+test "a save that can't be read starts a new month" with test_tabs {
+  tab = open_tab("/")
+  play_days(tab, 1)
+  tab.store(:local, "reign", "crumbs")
+  tab.reload()
+  expect read(tab, "#day, #cookies") == "1 of 30 | 50"
+}
+
+test "the game goes on when nothing can be saved" with test_tabs {
+  tab = open_tab("/")
+  tab.set_storage_full(true)
+  play_days(tab, 2)
+  expect read(tab, "#day, #cookies") == "3 of 30 | 110"
+}
