@@ -36,7 +36,6 @@ h1, h2 { font-family: var(--font-heading); font-variant-numeric: lining-nums; le
   padding: 1rem 1rem 4.5rem;
 }
 
-aside { position: sticky; top: 4.4rem; padding: 0.75rem }
 .paper { background: var(--paper); border: 1px solid var(--rule); border-radius: 12px }
 
 @media (prefers-reduced-motion: reduce) {

@@ -1,10 +1,9 @@
 import widgets/toasts
-import ./desk { Desk }
+import widgets/tooltips
 import ./drafting
 import ./red_tape { CircleRefusal, TapePrompt }
-import ./reign
-import ./reports { AfternoonReport, Forecast, NightReport }
 import ./scene { Scene }
+import ./sidebar { Sidebar }
 import ./status_bar { StatusBar }
 import ./timeline { Timeline }
 
@@ -14,22 +13,11 @@ view Page() {
     <StatusBar/>
     <main class="board">
       <Timeline/>
-      <aside class="paper"><Today/></aside>
+      <Sidebar/>
     </main>
     if drafting.is_holding_tape { <TapePrompt/> }
     if drafting.refused_circle is some(chain) { <CircleRefusal chain={chain}/> }
     <toasts.ToastList/>
+    <tooltips.Tooltips/>
   </div>
-}
-
-view Today() {
-  match reign.phase {
-    :morning => {
-      <Desk/>
-      <Forecast/>
-    }
-    :afternoon => <AfternoonReport/>
-    :night => if reign.diary.last() is some(entry) { <NightReport entry={entry}/> }
-    :ended => <h2>"The month is over."</h2>
-  }
 }

@@ -9,13 +9,13 @@ const fusses = Chore.all.map(chore => Decree.fuss(chore))
 const offices = Wing.all.map(wing => Decree.office(wing))
 const red_tape = Chore.all.flat_map(chore => Chore.all.map(need => Decree.red_tape(chore, need)))
 
-// The decree that buys the most delay for each cookie, among those that a few days would pay for.
-fn best_bargain(game: Game, choices: [Decree], patience: Int) -> Decree? {
+// The decree that buys the most delay for each cookie, among those that he could afford tomorrow.
+fn best_bargain(game: Game, choices: [Decree]) -> Decree? {
   end = Schedule(game.palace).end
   var best: Decree? = none, best_value = 0
   for decree in choices {
     price = decree.price(game.level(decree), game.day())
-    if price > game.cookies + patience * end / 60 { continue }
+    if price > game.cookies + end / 60 { continue }
     next = game.preview(decree) catch _ { continue }
     value = (Schedule(next).end - end) * 1000 / price
     if value > best_value { (best, best_value) = (decree, value) }
@@ -24,10 +24,10 @@ fn best_bargain(game: Game, choices: [Decree], patience: Int) -> Decree? {
   best
 }
 
-fn play_shrewdly(choices: [Decree], patience: Int) -> Game {
+fn play_shrewdly(choices: [Decree]) -> Game {
   var game = Game()
   while not game.is_over() {
-    while best_bargain(game, choices, patience) is some(decree) {
+    while best_bargain(game, choices) is some(decree) {
       game.enact(decree) catch _ { break }
     }
 
@@ -36,6 +36,8 @@ fn play_shrewdly(choices: [Decree], patience: Int) -> Game {
 
   game
 }
+
+pub fn winning_game() -> Game { play_shrewdly(fusses + offices + red_tape) }
 
 fn play_at_random(seed: u64) -> Game {
   var game = Game(), dice = random.new(seed)
@@ -53,12 +55,12 @@ fn play_at_random(seed: u64) -> Game {
 }
 
 test "a king who saves up for the best bargain reaches supper with a week to spare" {
-  game = play_shrewdly(fusses + offices + red_tape, 1)
+  game = winning_game()
   expect game.is_won() and 15 <= game.day() <= 23
 }
 
 test "the same king doesn't get there without red tape" {
-  expect not play_shrewdly(fusses + offices, 1).is_won()
+  expect not play_shrewdly(fusses + offices).is_won()
 }
 
 test "nor does a king who decrees at random" { expect not play_at_random(each(1, 2, 3)).is_won() }

@@ -7,6 +7,13 @@ import ./offer { offer_for }
 import ./reign
 import ./words { cookie_count }
 
+pub table Leaf | title: Str {
+  today        | "Today"
+  statutes     | "Statute book"
+  month        | "The month"
+}
+
+pub var leaf = Leaf.today
 pub var selected = Chore.inspect_pillows
 pub var is_holding_tape = false
 pub var refused_circle: List<Chore>? = none
@@ -15,6 +22,15 @@ var weighed: Decree? = none
 // The timeline shows this in outline.
 pub live preview = if @weighed is some(decree) { offer_for(reign.game, decree) } else { none }
 
+task clear_desk {
+  restart on reign.phase
+
+  put_down()
+  @leaf = :today
+}
+
+pub fn turn_to(next: Leaf) { @leaf = next }
+
 pub fn weigh(decree: Decree?) { @weighed = decree }
 
 pub fn point_at(chore: Chore) {
@@ -22,6 +38,7 @@ pub fn point_at(chore: Chore) {
 }
 
 pub fn pick(chore: Chore) {
+  @leaf = :today
   if not @is_holding_tape {
     @selected = chore
   } else if chore == @selected {

@@ -2,12 +2,13 @@
 import storage
 import ./decrees { Decree }
 import ./game { Game, Refusal }
-import ./saving { Save, save }
+import ./saving { Save, Wins, save }
 import ./schedule { Schedule }
 
 pub type Phase = morning | afternoon | night | ended
 
 live saved = storage.slot("reign", Save {}, on.outside_change: follow_other_tab())
+live wins = storage.slot("wins", Wins {})
 
 // A day is played all at once, and then acted out, so that nothing can interrupt it halfway.
 // Until the next morning, `replayed` has the game as it was at lunch.
@@ -24,6 +25,7 @@ pub live now = if @phase == :ended { Int(@schedule.end) } else { @replay_clock }
 pub live cookies = @game.cookies + @replay_clock / 60
 pub live diary = if @phase == :afternoon { @game.diary } else { @latest.diary }
 pub live last_move = @diary.last()?.move
+pub live earliest_win = @wins.value.days.min()
 pub live can_repeal = @latest.can_repeal()
 
 pub live phase: Phase = if @replayed is not none {
@@ -48,6 +50,8 @@ pub fn begin_afternoon() {
   @replayed = @latest
   @latest.play_day()
   keep()
+  day = @latest.day()
+  if @latest.is_won() { @wins.change(it => it.days.push(day)) }
 }
 
 pub fn end_afternoon() {

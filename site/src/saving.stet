@@ -8,6 +8,10 @@ pub data SavedDecree { day: Int, decree: Decree }
 pub data Save { days_played: Int = 0, decrees: List<SavedDecree> = [] }
 pub Save is Json
 
+// The day on which each month that was won reached supper.
+pub data Wins { days: List<Int> = [] }
+pub Wins is Json
+
 pub fn save(game: Game) -> Save {
   decrees = game.statutes.map(statute => SavedDecree { day: statute.day, decree: statute.decree })
   Save { days_played: game.diary.size, decrees }

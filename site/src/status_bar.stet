@@ -1,6 +1,5 @@
 // The day, the cookie jar and the hour of the nap.
 import icons { Icon }
-import ./drafting
 import ./game { days_in_month, supper }
 import ./reign
 import ./words { clock_face }
@@ -54,6 +53,4 @@ fn advance(click: PointerEvent) {
     :morning => reign.begin_afternoon()
     :ended => reign.start_over()
   }
-
-  drafting.put_down()
 }

@@ -1,0 +1,76 @@
+// The month so far: a chart of its naps, and the book of its decrees.
+import ./game { days_in_month, supper }
+import ./reign
+import ./wording { wording }
+import ./words { clock_face, cookie_count, time_span }
+
+const axis_x = 30
+const base_y = 140
+const column_width = 10
+const hour = 3600
+
+pub view MonthChart() {
+  // The last afternoon can run on past supper.
+  live top = max(supper, reign.diary.last()?.end else 0)
+
+  fn height(seconds: Int) -> Int { seconds * 130 / @top }
+
+  <svg class="month" viewBox="0 0 335 156" role="img" aria-label="The hour of each day's nap">
+    for time in 0..=supper by hour {
+      <path
+        class="hour"
+        class.supper={time == supper}
+        d="M{axis_x} {base_y - height(time)} h{days_in_month * column_width}"
+      />
+      <text x="13" y={base_y - height(time) + 3}>{clock_face(time)}</text>
+    }
+    for day in 5..=days_in_month by 5 {
+      <text x={axis_x + day * column_width - column_width / 2} y={base_y + 13}>"{day}"</text>
+    }
+    for i, entry in reign.diary key i {
+      <rect
+        class.won={entry.end >= supper}
+        x={axis_x + i * column_width + 1}
+        y={base_y - height(entry.end)}
+        width={column_width - 2}
+        height={height(entry.end)}
+        rx="2"
+        data-tip="Day {i + 1}: {clock_face(entry.end)}"
+      />
+    }
+  </svg>
+}
+
+pub view MonthTotals() {
+  <dl class="totals">
+    <div>
+      <dt>"Cookies earned"</dt><dd>{reign.diary.sum(entry => entry.earnings()).with_commas()}</dd>
+    </div>
+    <div><dt>"Decrees sealed"</dt><dd>"{reign.game.statutes.size}"</dd></div>
+    <div>
+      <dt>"Nanny's moves"</dt><dd>"{reign.diary.count(entry => entry.move is not none)}"</dd>
+    </div>
+  </dl>
+}
+
+pub view StatuteBook() {
+  if reign.game.statutes.is_empty() {
+    <p class="blank">"The pages are blank. The King has decreed nothing."</p>
+  } else {
+    <ol class="statutes" reversed tabindex="0" aria-label="Decrees, newest first">
+      for i, statute in reverse reign.game.statutes key i {
+        <li>
+          <b>{wording(statute.decree, statute.level)}</b>
+          <small>
+            "Day {statute.day} · {cookie_count(statute.price)} · "
+            if statute.delay > 0 {
+              "gained {time_span(statute.delay)}"
+            } else {
+              "gained nothing at the time"
+            }
+          </small>
+        </li>
+      }
+    </ol>
+  }
+}

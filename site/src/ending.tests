@@ -1,0 +1,62 @@
+import test_tabs { BrowserTab, css, open_tab }
+import ./balance { winning_game }
+import ./decrees { Decree }
+import ./helpers { play_days, read }
+
+with test_tabs
+
+fn buy(tab: BrowserTab, decree: Decree) {
+  targets: List<Text> = match decree {
+    :fuss(chore) => [chore.title, css("#fuss")]
+    :office(wing) => [wing.chores()[0].title, css("#office")]
+    :red_tape(chore, need) => [chore.title, css("#red-tape"), need.title]
+  }
+
+  for target in targets { tab.click(target) }
+}
+
+test "a whole month can be won by clicking, and the record outlasts it" {
+  set_time_limit(3m)
+  plan = winning_game()
+  tab = open_tab("/")
+  var day = 1
+  for statute in plan.statutes {
+    play_days(tab, statute.day - day)
+    day = statute.day
+    buy(tab, statute.decree)
+  }
+
+  expect read(tab, ".forecast") == "This afternoon is the last. Nanny can do no more."
+  expect tab.count(css(".ribbon"))
+    == plan.statutes.count(statute => statute.decree is :red_tape(_, _))
+  tab.click("Refuse to nap!")
+  tab.click("Skip ahead")
+  expect read(tab, "#cookies, .ending h2") == "{plan.cookies} | Supper is served!"
+  expect tab.attribute(css(".king"), "data-mood") == "feasting"
+
+  tab.click("Begin a new month")
+  tab.reload()
+  expect read(tab, "#day, #cookies, #nap") == "1 of 30 | 50 | 1:31"
+  lose(tab)
+  expect read(tab, ".ending small") == "Your earliest supper was on day {day}."
+}
+
+fn lose(tab: BrowserTab) {
+  play_days(tab, 29)
+  tab.click("Refuse to nap!")
+
+  // The second click lands on "Begin a new month", and mustn't sweep the ending away.
+  tab.double_click(css("#advance"))
+}
+
+test "a month of naps ends on the thirtieth day" {
+  set_time_limit(2m)
+  tab = open_tab("/")
+  lose(tab)
+  expect tab.texts(css("#day, .ending h2, .ending p, .ending small")) == [
+    "30 of 30",
+    "Nanny wins the month",
+    "The King napped every day, and never later than 1:31.",
+    "History will call him Otto the Well Rested.",
+  ]
+}

@@ -1,0 +1,44 @@
+// The panel beside the timeline.
+import widgets/tabs
+import ./chronicle { MonthChart, MonthTotals, StatuteBook }
+import ./desk { Desk }
+import ./drafting { Leaf }
+import ./ending { Ending }
+import ./reign
+import ./reports { AfternoonReport, Forecast, NightReport }
+
+pub view Sidebar() {
+  <aside class="paper">
+    <tabs.Tabs
+      id="leaves"
+      aria-label="The King's papers"
+      items={Leaf.all}
+      selected={drafting.leaf}
+      on.select={drafting.turn_to(value)}
+    >
+      view label(leaf) { {leaf.title} }
+    </tabs.Tabs>
+    <tabs.Panel id="leaves">
+      match drafting.leaf {
+        :today => <Today/>
+        :statutes => <StatuteBook/>
+        :month => {
+          <MonthChart/>
+          <MonthTotals/>
+        }
+      }
+    </tabs.Panel>
+  </aside>
+}
+
+view Today() {
+  match reign.phase {
+    :morning => {
+      <Desk/>
+      <Forecast/>
+    }
+    :afternoon => <AfternoonReport/>
+    :night => if reign.diary.last() is some(entry) { <NightReport entry={entry}/> }
+    :ended => <Ending/>
+  }
+}
