@@ -29,13 +29,15 @@ h1, h2 { font-family: var(--font-heading); font-variant-numeric: lining-nums; le
 .board {
   display: grid;
   grid-template-columns: minmax(0, 1fr) 23.5rem;
-  gap: 1rem;
+  gap: 0.55rem 1rem;
   align-items: start;
   max-width: 88rem;
   margin: 0 auto;
-  padding: 1rem 1rem 4.5rem;
+  padding: 0.55rem 1rem 4.5rem;
 }
 
+.advice { grid-column: 1 / -1; max-width: none; margin: 0; font: italic 1.02rem/1.3 var(--font-heading) }
+.advice b { color: var(--royal); font-style: normal }
 .paper { background: var(--paper); border: 1px solid var(--rule); border-radius: 12px }
 
 @media (prefers-reduced-motion: reduce) {

@@ -1,22 +1,29 @@
+import widgets/dialog
 import widgets/toasts
 import widgets/tooltips
+import ./advice { advice }
 import ./drafting
+import ./help { Help }
 import ./red_tape { CircleRefusal, TapePrompt }
+import ./reign
 import ./scene { Scene }
 import ./sidebar { Sidebar }
 import ./status_bar { StatusBar }
 import ./timeline { Timeline }
 
 view Page() {
-  <div class="page light">
+  <div class="page light" on.keydown={help.press(event)}>
     <Scene/>
+    <Help/>
     <StatusBar/>
     <main class="board">
+      <p class="advice"><b>"The Chancellor: "</b> "“{advice(reign.game)}”"</p>
       <Timeline/>
       <Sidebar/>
     </main>
     if drafting.is_holding_tape { <TapePrompt/> }
     if drafting.refused_circle is some(chain) { <CircleRefusal chain={chain}/> }
+    <dialog.ConfirmDialog/>
     <toasts.ToastList/>
     <tooltips.Tooltips/>
   </div>

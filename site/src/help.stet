@@ -1,0 +1,91 @@
+// The rules, the keys and the way to start over.
+import icons { Icon }
+import widgets/dialog
+import widgets/shortcuts { Command }
+import ./chores { chore_count, largest_crew }
+import ./drafting
+import ./game { days_in_month, supper }
+import ./reign
+import ./words { clock_face }
+
+type Shortcut = fuss | office | red_tape | put_down | repeal | help
+
+var is_open = false
+var listener = shortcuts.Listener()
+
+const commands: List<Command<Shortcut>> = [
+  Command { id: :fuss, label: "Decree a fuss", keys: "f" },
+  Command { id: :office, label: "Found an office", keys: "o" },
+  Command { id: :red_tape, label: "Pick up the red tape", keys: "t" },
+  Command { id: :put_down, label: "Put the tape down", keys: "escape" },
+  Command { id: :repeal, label: "Repeal today's last decree", keys: "mod+z" },
+  Command { id: :help, label: "Show this page", keys: "?" },
+]
+
+pub fn press(key: KeyEvent) {
+  // A key that's held down would otherwise empty the jar.
+  if key.repeat { return }
+  shortcut = @listener.press(key, commands) else return
+  match shortcut {
+    :help => @is_open = true
+    _ if reign.phase != :morning => {}
+    :fuss => drafting.seal(:fuss(drafting.selected))
+    :office => drafting.seal(:office(drafting.selected.wing))
+    :red_tape => drafting.toggle_tape()
+    :put_down => drafting.put_down()
+    :repeal => reign.repeal()
+  }
+}
+
+action start_over() {
+  skip if running
+
+  detail = "This month's decrees and cookies will be lost."
+  if await dialog.confirm(
+    "Start a new month?",
+    detail: detail,
+    accept: "Abdicate",
+    is_destructive: true,
+  ) {
+    drafting.put_down()
+    reign.start_over()
+  }
+}
+
+pub view Help() {
+  <div class="corner">
+    <button class="small" aria-label="How to play" on.click={@is_open = true}>
+      <Icon name={icons.scroll_text}/><span class="wide-only">"How to play"</span>
+    </button>
+    <button class="small" aria-label="Start over" data-tip="Start over" on.click={start_over()}>
+      <Icon name={icons.rotate_ccw}/>
+    </button>
+  </div>
+  if @is_open {
+    <dialog.Dialog aria-label="How to play" on.close={@is_open = false}>
+      <h2 tabindex="-1" autofocus>"How to stay up"</h2>
+      <Rules/>
+      <details><summary>"Keys"</summary><shortcuts.Sheet commands={commands}/></details>
+      <button class="primary" on.click={@is_open = false}>"We understand"</button>
+    </dialog.Dialog>
+  }
+}
+
+view Rules() {
+  <p>
+    "Lunch ends at {clock_face(0)}, and the nap begins when all {chore_count} chores are done. "
+    "You have {days_in_month} days to make them last until supper, at {clock_face(supper)}. "
+    "Every whole minute awake earns a cookie, and cookies buy decrees that last all month."
+  </p>
+  <ul>
+    <li><b>"The gold chain"</b> " sets the hour. Other chores have time to spare."</li>
+    <li><b>"A fuss"</b> " adds work to one chore. Each day, one wing's are half price."</li>
+    <li><b>"An office"</b> " adds paperwork to a whole wing. Servants can't hurry it."</li>
+    <li><b>"Red tape"</b> " makes one chore wait for another. Circles are refused."</li>
+    <li>
+      <b>"Nanny"</b> " moves one servant each night, wherever that saves the most time. "
+      "A chore always has from 1 to {largest_crew}."
+    </li>
+    <li><b>"Repeal"</b> " refunds a decree, until that day's afternoon begins."</li>
+  </ul>
+}
