@@ -15,6 +15,8 @@
   --royal: #5b3a8e;
 }
 
+/* A row that gets the focus is scrolled clear of the bars that stick to the window. */
+html { scroll-padding-block: 4.5rem }
 .page { min-height: 100dvh; background: var(--parchment); color: var(--ink) }
 
 [data-wing="kitchen"] { --wing: #d98868; --wall: #fbe3d3 }
@@ -39,6 +41,19 @@ h1, h2 { font-family: var(--font-heading); font-variant-numeric: lining-nums; le
 .advice { grid-column: 1 / -1; max-width: none; margin: 0; font: italic 1.02rem/1.3 var(--font-heading) }
 .advice b { color: var(--royal); font-style: normal }
 .paper { background: var(--paper); border: 1px solid var(--rule); border-radius: 12px }
+
+.page dialog { width: 34rem; border: 4px double #d9c391; background: var(--paper); color: var(--ink) }
+.page dialog h2 { font-size: 1.5rem }
+
+/* Notices keep clear of the desk. */
+.toasts { --toasts-inset: auto auto 1rem 1rem }
+
+@media (width < 60rem) {
+  .toasts { --toasts-inset: 7rem 1rem auto auto }
+  html { scroll-padding-block: 7rem 17rem }
+  .board { display: flex; flex-direction: column; align-items: stretch; padding-inline: 0.4rem }
+  .advice { padding-inline: 0.4rem; font-size: 0.9rem }
+}
 
 @media (prefers-reduced-motion: reduce) {
   *, *::before { animation: none !important; transition: none !important }

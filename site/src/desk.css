@@ -67,3 +67,19 @@ h2 { margin: 0 auto 0 0; font-size: 1.15rem }
 }
 
 .too-dear { background: #e6dfd6; color: var(--faint-ink) }
+
+@media (width < 60rem) {
+  .desk { grid-template-columns: 5fr 5fr 4fr; gap: 0.35rem }
+  header { grid-column: 1 / -1 }
+  h2 { font-size: 1rem }
+  .facts { min-height: 0 }
+}
+
+@media (width < 44rem) {
+  .facts, .effect { display: none }
+  .decree { display: flex; flex-direction: column; align-items: start; padding: 0.4rem }
+  .decree strong { flex: 1; font-size: 0.85rem }
+  .kind { font-size: 0.6rem; letter-spacing: 0 }
+  .outcome { padding-inline: 0.35rem; font-size: 0.66rem }
+  .price { position: static; display: flex; gap: 0.2rem; align-items: center; width: 100%; height: 1.5rem; border-radius: 1rem; box-shadow: none }
+}

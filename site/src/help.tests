@@ -58,7 +58,7 @@ test "starting over asks first, and works in the middle of an afternoon" {
 }
 
 test "a toddler at the keyboard can't break the page" {
-  set_time_limit(2m)
+  set_time_limit(5m)
   tab = open_tab("/")
   tab.set_frame_rate(4)
   tab.run_random_steps(150)

@@ -21,6 +21,10 @@
   animation: blurt 0.25s;
 }
 
+@media (width < 60rem) {
+  .speech { top: 2.7rem; left: 50%; width: max-content; max-width: 96vw; border-radius: 1.1rem; translate: -50% }
+}
+
 @keyframes tantrum {
   from { rotate: -4deg }
   to { rotate: 4deg; translate: 0 -4px }

@@ -43,6 +43,13 @@ svg {
 .ribbon { fill: none; stroke: var(--tape); stroke-width: 3.5; stroke-dasharray: 1; animation: unroll 0.8s }
 .bow { fill: var(--tape) }
 
+/* A phone shows only the middle of the palace, so that the King stays large enough to see. */
+@media (width < 60rem) {
+  .scene { padding-top: 3.6rem }
+  h1 { top: 0.6rem }
+  svg { min-height: 8.5rem }
+}
+
 @keyframes walk {
   from { translate: var(--from) }
 }

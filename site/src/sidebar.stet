@@ -8,7 +8,7 @@ import ./reign
 import ./reports { AfternoonReport, Forecast, NightReport }
 
 pub view Sidebar() {
-  <aside class="paper">
+  <aside class="paper" class.out-of-the-way={drafting.is_holding_tape}>
     <tabs.Tabs
       id="leaves"
       aria-label="The King's papers"

@@ -33,3 +33,14 @@ progress::-moz-progress-bar { background: var(--gold) }
 #advance { flex: 1; height: 2.5rem; border: 0; background: var(--gold); color: var(--ink); font: 700 1.2rem var(--font-heading) }
 #advance:hover { background: #ffd163 }
 button:focus-visible { outline: 2px solid white; outline-offset: 2px }
+
+@media (width < 60rem) {
+  .buttons { width: 19rem }
+}
+
+@media (width < 48rem) {
+  .status-bar { flex-wrap: wrap; column-gap: 0.6rem; padding-inline: 0.75rem }
+  dl { gap: 0.7rem }
+  dd { font-size: 1.15rem }
+  .buttons { width: 100% }
+}

@@ -123,3 +123,13 @@
 .sample { width: 22px; height: 10px; border-radius: 3px }
 .spare { height: 5px; background: #cfdaf0 }
 .tape { height: 3px; background: var(--tape) }
+
+@media (width < 60rem), (pointer: coarse) {
+  .timeline { --row: 28px }
+}
+
+@media (width < 44rem) {
+  .timeline { --name: 7.6rem; --crew: 3.1rem; padding-inline: 0.35rem 0.8rem }
+  .chore { font-size: 0.74rem }
+  .mark:not(:nth-child(4n + 1)) span { display: none }
+}
