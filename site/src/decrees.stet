@@ -1,6 +1,6 @@
 // What the King may decree, what it costs, and what it does to the palace.
 import ./chores { Chore, Wing, wing_count }
-import ./palace { Palace }
+import ./palace { Job, Palace }
 
 // A chore can bear this many fusses, and a wing this many offices.
 pub const top_level = 3
@@ -42,6 +42,23 @@ pub fn Decree.price(self, level: Size, day: Size) -> Size {
 
 // Fails with a Circle if the decree is red tape that would close one.
 pub fn Decree.applied_to(self, take palace: Palace, level: Size) -> Palace {
+  claim if succeeds and self is :red_tape(chore, need) { result.needs(chore).has(need) }
+  claim if fails {
+    self is :red_tape(chore, need)
+      and palace.network.leads(palace.network.chains_from(chore)[Int(need)], chore, need)
+  }
+
+  // The King never pays to have a chore hurried, a servant moved or a wait lifted.
+  claim if succeeds {
+    every chore: Chore { is_no_easier(result.job(chore), palace.job(chore)) }
+  }
+
+  claim if succeeds {
+    every chore: Chore {
+      every need in palace.needs(chore) { result.needs(chore).has(need) }
+    }
+  }
+
   var next = palace
   match self {
     :fuss(chore) => next.jobs[Int(chore)].work += fuss_work(level)
@@ -52,6 +69,10 @@ pub fn Decree.applied_to(self, take palace: Palace, level: Size) -> Palace {
   }
 
   next
+}
+
+spec fn is_no_easier(job: Job, before: Job) -> Bool {
+  job.work >= before.work and job.paperwork >= before.paperwork and job.crew == before.crew
 }
 
 expect (grudge(1), grudge(2), grudge(6), grudge(7)) == (:bedroom, :library, :garden, :bedroom)
