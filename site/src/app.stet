@@ -6,6 +6,7 @@ import ./drafting
 import ./help { Help }
 import ./red_tape { CircleRefusal, TapePrompt }
 import ./reign
+import ./reports { Announcer }
 import ./scene { Scene }
 import ./sidebar { Sidebar }
 import ./status_bar { StatusBar }
@@ -23,6 +24,7 @@ view Page() {
     </main>
     if drafting.is_holding_tape { <TapePrompt/> }
     if drafting.refused_circle is some(chain) { <CircleRefusal chain={chain}/> }
+    <Announcer/>
     <dialog.ConfirmDialog/>
     <toasts.ToastList/>
     <tooltips.Tooltips/>

@@ -20,6 +20,7 @@ test "an afternoon earns a cookie a minute, and then Nanny does what was forecas
   expect read(tab, "#day, #cookies, #nap") == "1 of 30 | 72 | 1:37"
   tab.click("Wake up")
   expect read(tab, "#day, #cookies, #nap") == "2 of 30 | 72 | 1:32"
+  expect read(tab, "#announcer") == "Day 2. The chores end at 1:32. The jar has 72 cookies."
   expect (tab.count(css("#inspect_pillows .servant")), tab.count(css("#find_sock .servant")))
     == (2, 1)
   expect read(tab, "#inspect_pillows .moved, #find_sock .moved") == "+1 | −1"

@@ -11,4 +11,10 @@ test "the game fits a phone, and its desk doesn't cover what has to be picked" w
   tab.click(css("#red-tape"))
   tab.click("Draw the curtains")
   expect read(tab, "#nap") == "1:53" and not tab.overflows_horizontally(css("html"))
+
+  // The afternoon brings the palace back into view.
+  tab.click("Taste the milk")
+  expect tab.bounding_box(css("#palace")).y < 0.0
+  tab.click("Refuse to nap!")
+  expect tab.bounding_box(css("#palace")).y == 0.0
 }

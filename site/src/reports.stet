@@ -51,6 +51,16 @@ pub view NightReport(entry: Entry) {
   </div>
 }
 
+// A screen reader hears how each day opens and closes, but not the ticking of its afternoon.
+pub view Announcer() {
+  <p class="sr-only" id="announcer" role="status">
+    if reign.phase != :afternoon {
+      "Day {reign.game.day()}. The chores end at {clock_face(reign.schedule.end)}. "
+      "The jar has {cookie_count(reign.cookies)}."
+    }
+  </p>
+}
+
 fn describe(move: Reassignment) -> Text {
   "a servant from {quoted(move.from)} to {quoted(move.to)}"
 }

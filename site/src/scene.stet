@@ -7,7 +7,7 @@ import ./rooms { Room }
 import ./sky { Sky }
 
 pub view Scene() {
-  <header class="scene" class.night={reign.phase == :night}>
+  <header id="palace" class="scene" class.night={reign.phase == :night}>
     <div class="sunset" style.opacity={sky.lateness * sky.lateness}></div>
     <h1>"The King Will " <em>"Not"</em> " Nap"</h1>
     <svg

@@ -50,7 +50,10 @@ fn advance(click: PointerEvent) {
     :night => reign.end_replay()
     // The second half of a double click mustn't do anything that can't be undone.
     _ if click.click_count > 1 => {}
-    :morning => reign.begin_afternoon()
+    :morning => {
+      reign.begin_afternoon()
+      Window.scroll_to("palace")
+    }
     :ended => reign.start_over()
   }
 }
