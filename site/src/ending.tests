@@ -60,3 +60,11 @@ test "a month of naps ends on the thirtieth day" {
     "History will call him Otto the Well Rested.",
   ]
 }
+
+test "the record is the earliest of all the wins" {
+  tab = open_tab("/")
+  tab.store(:local, "wins", `{"days":[25,19,22]}`)
+  tab.store(:local, "reign", `{"days_played":30}`)
+  tab.reload()
+  expect read(tab, ".ending small") == "Your earliest supper was on day 19."
+}

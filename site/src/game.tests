@@ -39,6 +39,20 @@ test "a king who decrees nothing loses on the thirtieth day" {
   expect game.enact(:fuss(:wake_cow)) fails Refusal.month_over
 }
 
+// The kitchen's chain takes 12 minutes here, once the cow is awake.
+fn with_sleepy_cow(minutes: u16) -> Game {
+  var game = Game()
+  game.palace.jobs[Int(Chore.wake_cow)].work = minutes
+  game.palace.jobs[Int(Chore.milk_cow)].work = 2
+  game.play_day()
+  game
+}
+
+test "six o'clock exactly is a win, and a minute before isn't" {
+  expect with_sleepy_cow(288).diary == [Entry { end: 18_000 }] and with_sleepy_cow(288).is_won()
+  expect not with_sleepy_cow(287).is_over()
+}
+
 test "yesterday's decrees can't be repealed" {
   var game = Game()
   game.enact(:fuss(:make_bed))

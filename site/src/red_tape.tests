@@ -30,6 +30,9 @@ test "red tape puts one chain after another" {
   expect read(tab, "#cookies, #nap, #red-tape .price") == "1 | 1:53 | 200"
   expect read(tab, ".facts") == "Takes 1 servant 6 min. Starts at 1:29, after “Draw the curtains”."
   expect (tab.count(css(".wait.tape")), tab.count(css(".tag"))) == (1, 0)
+  expect tab.attribute(css(".ribbon"), "d") == "M360 158 q360 60 720 0"
+  tab.click("Statute book")
+  expect read(tab, ".statutes b") == "“Wake the cow” shall wait for “Draw the curtains”"
   tab.click("Repeal")
   expect read(tab, "#cookies, #nap") == "81 | 1:29" and tab.count(css(".wait.tape")) == 0
 }

@@ -1,4 +1,5 @@
 import test_tabs { css, open_tab }
+import ./helpers { play_days }
 
 with test_tabs
 
@@ -25,4 +26,18 @@ test "a chore is drawn at its time, on a ruler of 40 minutes" {
   expect tab.attribute(css("#warm_milk .slack"), "style") == "left: 51.25%; width: 17.5%;"
   expect tab.count(css(`.wait[d="M10 28.5 V30.5 H33.75"]`)) == 1
   expect tab.count(css("#catch_king .servant")) == 3
+  expect tab.attribute(css(".mark", text: "1:10"), "style") == "left: 25%;"
+  expect tab.attribute(css(".nap"), "style") == "left: 78.75%;"
+  expect tab.attribute(css("progress"), "max") == "18000"
+  expect tab.attribute(css("progress"), "value") == "1890"
+}
+
+test "an office hatches two minutes of each bar in its wing" {
+  tab = open_tab("/")
+  play_days(tab, 1)
+  tab.click("Wake the cow")
+  tab.click(css("#office"))
+  expect tab.attribute(css("#wake_cow .bar"), "style") == "left: 0%; width: 20%;"
+  expect tab.attribute(css("#wake_cow .paperwork"), "style") == "width: 25%;"
+  expect tab.attribute(css("#make_bed .paperwork"), "style") == "width: 0%;"
 }
