@@ -58,16 +58,8 @@ fn possible_moves(palace: Palace) -> List<Reassignment> {
   claim every move: Reassignment { result.has(move) == is_possible(palace, move) }
 
   var moves = List<Reassignment>()
-  for i, from in Chore.all {
-    invariant every move: Reassignment {
-      moves.has(move) == (is_possible(palace, move) and Int(move.from) < i)
-    }
-
-    for j, to in Chore.all {
-      invariant every move: Reassignment {
-        moves.has(move) == (is_possible(palace, move) and (Int(move.from), Int(move.to)) < (i, j))
-      }
-
+  for from in Chore.all {
+    for to in Chore.all {
       if is_possible(palace, Reassignment { from, to }) { moves.push(Reassignment { from, to }) }
     }
   }

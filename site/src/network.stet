@@ -84,7 +84,6 @@ pub fn Network.chains_from(self, first: Chore) -> List<List<Chore>> {
   var chains = List.filled(chore_count, List<Chore>())
   order = @in_order()
   for at, chore in order {
-    invariant chains.size == chore_count
     invariant if order[..at].has(first) { not chains[Int(first)].is_empty() }
     invariant every other: Chore {
       chains[Int(other)].is_empty()

@@ -39,7 +39,6 @@ pub fn Schedule.new(palace: Palace) -> Schedule {
   var spans = List.filled(chore_count, Span {})
   order = palace.network.in_order()
   for at, chore in order {
-    invariant spans.size == chore_count
     invariant every done in order[..at] { is_on_time(palace, spans, done) }
 
     start = latest_finish(spans, palace.needs(chore))
