@@ -37,6 +37,10 @@ test "halfway through, the page shows the time, the takings and what's under way
     == "64 | 1:14, and still awake | +14 cookies | 19 of 32 chores done. Under way:"
   expect read(tab, ".report li")
     == "Inspect the pillows | Read the story | Tune the harp | Dry the sheets | Bathe the King | Warm the milk"
+
+  // Neither the night's move nor the day's total is given away early.
+  tab.click("The month")
+  expect read(tab, ".totals dd") == "0 | 0 | 0" and tab.count(css(".moved")) == 0
 }
 
 test "nothing can be decreed or repealed once the afternoon has begun" {

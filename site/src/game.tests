@@ -62,7 +62,11 @@ test "yesterday's decrees can't be repealed" {
   expect game == before
 }
 
-const rich_game = after_idle_days(20)
+const rich_game = Game {
+  palace: Palace(),
+  cookies: 50 + 20 * 250,
+  diary: List.filled(20, Entry { end: 250 * 60 }),
+}
 
 test "repealing today's decrees brings back the morning" (wishes: List<Decree>) {
   var game = rich_game

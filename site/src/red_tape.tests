@@ -20,6 +20,8 @@ test "each row says what waiting for it would do" {
   // more.
   expect read(tab, "[data-wing=laundry] .tag") == "already waits | circular | +8 min | +13 min"
   expect read(tab, "#light_stove .tag") == "no later"
+  tab.hover("Find the other sock")
+  expect tab.attribute(css("#wash_sheets .outline"), "style") == "left: 30%; width: 12.5%;"
 }
 
 test "red tape puts one chain after another" {
