@@ -1,5 +1,6 @@
 // A wing of the palace: its room, its servants, and the offices that pile up on its roof.
 import ./chores { Chore, Wing }
+import ./decrees { top_level }
 import ./floor_plan { ceiling_y, floor_y, room_width, room_x, station_x }
 import ./furniture { Furniture }
 import ./reign
@@ -27,7 +28,8 @@ view Offices(wing: Wing) {
   live count = reign.game.level(:office(wing))
 
   <g class="turret" style.translate="0 {-story_height * @count}px">
-    <path d="M80-36v-13l15 4l-15 4" fill="#f6bd3b"/>
+    // On the tallest tower, a flag would run into the page's title.
+    if @count < top_level { <path d="M80-36v-13l15 4l-15 4" fill="#f6bd3b"/> }
     <path class="roof" d="M40-8q30-8 40-29q10 21 40 29z"/>
   </g>
   for story in 0..@count {
