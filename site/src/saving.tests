@@ -16,6 +16,24 @@ test "a game loads as it was saved" (steps: [Step; 10]) {
   expect json.decode<Save>(json.encode(save(game))).load() == game
 }
 
+// The King saves up for each wish in turn, so these months reach offices and red tape.
+test "a long month loads as it was saved, with what's still to be repealed" (
+  wishes: [(Decree, Bool); 16],
+) {
+  set_time_limit(2m)
+  var game = Game()
+  for (decree, has_second_thoughts) in wishes {
+    while not game.is_over() and decree.price(game.level(decree), game.day()) > game.cookies {
+      game.play_day()
+    }
+
+    game.enact(decree) catch _ { continue }
+    if has_second_thoughts and game.day() % 3 == 0 { game.repeal() }
+  }
+
+  expect json.decode<Save>(json.encode(save(game))).load() == game
+}
+
 test "a forged save gets no circle, no free decree and no extra days" {
   circle = SavedDecree { day: 9, decree: :red_tape(:wake_cow, :milk_cow) }
   too_dear = SavedDecree { day: 1, decree: :office(:kitchen) }

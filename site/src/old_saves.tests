@@ -1,0 +1,66 @@
+// Months as players already have them saved. A save is replayed through the rules, so a change to
+// its form, a price, a chore or Nanny's choice would change those months, and fails here.
+// Each .txt was worked out apart from this program. Don't rewrite one to match a change.
+import json
+import test_tabs { open_tab }
+import ./game { Entry, Game, Statute }
+import ./helpers { read }
+import ./saving { Save, save }
+
+const won_month: Str = embed "golden/won_month.json"
+const won_month_story: Str = embed "golden/won_month.txt"
+const last_morning: Str = embed "golden/last_morning.json"
+const last_morning_story: Str = embed "golden/last_morning.txt"
+
+fn story(game: Game) -> List<Text> {
+  var lines = List<Text>()
+  for day in 1..=game.day() {
+    for statute in game.statutes {
+      if statute.day == day { lines.push("day {day}: {describe_statute(statute)}") }
+    }
+
+    if game.diary.get(day - 1) is some(entry) { lines.push("day {day}: {describe_entry(entry)}") }
+  }
+
+  lines + ["the jar has {game.cookies} cookies"]
+}
+
+fn describe_statute(statute: Statute) -> Text {
+  decree = match statute.decree {
+    :fuss(chore) => "fuss over {chore.name}"
+    :office(wing) => "office in the {wing.name}"
+    :red_tape(chore, need) => "{chore.name} waits for {need.name}"
+  }
+
+  "{decree}, for {statute.price} cookies, gains {statute.delay} s"
+}
+
+fn describe_entry(entry: Entry) -> Text {
+  afternoon = "the chores take {entry.end} s"
+  move = entry.move else return afternoon
+  "{afternoon}, and Nanny saves {entry.saved} s from {move.from.name} to {move.to.name}"
+}
+
+test "an old save loads as the month that was played, and is saved again in the same form" {
+  (text, expected) = each((won_month, won_month_story), (last_morning, last_morning_story))
+  game = json.decode<Save>(text).load()
+  expect story(game).join("\n") == expected.trim()
+  expect json.encode(save(game)) == text.replace("\n", "").replace(" ", "")
+}
+
+test "the page opens an old save on its last morning, with two decrees to repeal" with test_tabs {
+  tab = open_tab("/")
+  tab.store(:local, "reign", last_morning)
+  tab.reload()
+  expect read(tab, "#day, #cookies, #nap") == "30 of 30 | 471 | 3:02"
+  tab.click("Repeal")
+  tab.click("Repeal")
+  expect read(tab, "#day, #cookies, #nap") == "30 of 30 | 621 | 2:50" and tab.is_disabled("Repeal")
+}
+
+test "the page opens a month that was won at its ending" with test_tabs {
+  tab = open_tab("/")
+  tab.store(:local, "reign", won_month)
+  tab.reload()
+  expect read(tab, "#day, #cookies, .ending h2") == "18 of 30 | 301 | Supper is served!"
+}
