@@ -46,7 +46,12 @@ pub type Game {
       - @statutes.sum(statute => Int(statute.price))
   claim @diary.size <= days_in_month and @drafts.size <= @statutes.size
 
-pub fn Game.new() -> Game { Game { palace: Palace() } }
+pub fn Game.new() -> Game {
+  claim identical(result.palace, Palace())
+  claim result.statutes.is_empty() and result.diary.is_empty()
+
+  Game { palace: Palace() }
+}
 
 pub fn Game.is_won(self) -> Bool { @diary.last() is some(entry) and entry.end >= supper }
 

@@ -14,6 +14,8 @@ pub type Network { prerequisites: List<List<Chore>>, ranks: List<Rank> }
   }
 
 pub fn Network.unlinked() -> Network {
+  claim every chore: Chore { result.needs(chore).is_empty() }
+
   Network {
     prerequisites: List.filled(chore_count, List<Chore>()),
     ranks: List.filled(chore_count, 0),
@@ -21,6 +23,15 @@ pub fn Network.unlinked() -> Network {
 }
 
 pub fn Network.customary() -> Network {
+  claim every chore: Chore { result.needs(chore) == customary_needs(chore) }
+
+  customary_network
+}
+
+// This is worked out by the build, so a circle in the table could never reach a player.
+const customary_network = link_customary_needs()
+
+fn link_customary_needs() -> Network {
   var network = Network.unlinked()
   for chore in Chore.all {
     for need in customary_needs(chore) {

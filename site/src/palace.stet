@@ -1,5 +1,5 @@
 // All that decides how long an afternoon lasts: the waits, the work and who does it.
-import ./chores { Chore, Crew, chore_count }
+import ./chores { Chore, Crew, chore_count, customary_needs }
 import ./network { Network }
 
 pub type Seconds = Int where it >= 0
@@ -8,13 +8,22 @@ pub type Seconds = Int where it >= 0
 pub data Job { work: u16, paperwork: u16 = 0, crew: Crew }
 
 // A minute divides evenly among a crew of any size, so nothing is rounded here.
-pub fn Job.duration(self) -> Seconds { Int(@work) * 60 / @crew + Int(@paperwork) * 60 }
+pub fn Job.duration(self) -> Seconds {
+  claim (result - @paperwork * 60) * @crew == @work * 60
+
+  Int(@work) * 60 / @crew + Int(@paperwork) * 60
+}
 
 claim every crew: Crew { 60 % crew == 0 }
 
 pub data Palace { network: Network, jobs: List<Job> } where jobs.size == chore_count
 
 pub fn Palace.new() -> Palace {
+  claim every chore: Chore { result.needs(chore) == customary_needs(chore) }
+  claim every chore: Chore {
+    result.job(chore) == Job { work: chore.work, crew: chore.first_crew }
+  }
+
   jobs = Chore.all.map(chore => Job { work: chore.work, crew: chore.first_crew })
   Palace { network: Network.customary(), jobs }
 }
