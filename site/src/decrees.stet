@@ -1,5 +1,6 @@
 // What the King may decree, what it costs, and what it does to the palace.
 import ./chores { Chore, Wing, wing_count }
+import ./network { Circle }
 import ./palace { Job, Palace }
 
 // A chore can bear this many fusses, and a wing this many offices.
@@ -40,12 +41,39 @@ pub fn Decree.price(self, level: Size, day: Size) -> Size {
   if is_grudge { @full_price(level) / 2 } else { @full_price(level) }
 }
 
+// All that a decree adds to one chore: work, paperwork and waits.
+pub spec fn Decree.new_work(self, level: Size, chore: Chore) -> Int {
+  if self == :fuss(chore) { fuss_work(level) } else { 0 }
+}
+
+pub spec fn Decree.new_paperwork(self, chore: Chore) -> Int {
+  if self == :office(chore.wing) { office_paperwork } else { 0 }
+}
+
+pub spec fn Decree.new_needs(self, chore: Chore) -> [Chore] {
+  if self is :red_tape(tied, need) and tied == chore { [need] } else { [] }
+}
+
+// `after` is `before` with this decree carried out, and with no other change.
+pub spec fn Decree.is_carried_out(self, level: Size, before: Palace, after: Palace) -> Bool {
+  every chore: Chore {
+    after.job(chore).work == before.job(chore).work + @new_work(level, chore)
+      and after.job(chore).paperwork == before.job(chore).paperwork + @new_paperwork(chore)
+      and after.job(chore).crew == before.job(chore).crew
+      and after.needs(chore) == before.needs(chore) + @new_needs(chore)
+  }
+}
+
+pub spec fn Decree.is_circular(self, palace: Palace) -> Bool {
+  self is :red_tape(chore, need) and palace.network.follows(need, chore)
+}
+
 // Fails with a Circle if the decree is red tape that would close one.
 pub fn Decree.applied_to(self, take palace: Palace, level: Size) -> Palace {
-  claim if succeeds and self is :red_tape(chore, need) { result.needs(chore).has(need) }
-  claim if fails {
-    self is :red_tape(chore, need)
-      and palace.network.leads(palace.network.chains_from(chore)[Int(need)], chore, need)
+  claim if succeeds { @is_carried_out(level, palace, result) }
+  claim fails == @is_circular(palace)
+  claim if fails Circle { chain } {
+    self is :red_tape(chore, need) and palace.network.leads(chain, chore, need)
   }
 
   // The King never pays to have a chore hurried, a servant moved or a wait lifted.
@@ -62,8 +90,14 @@ pub fn Decree.applied_to(self, take palace: Palace, level: Size) -> Palace {
   var next = palace
   match self {
     :fuss(chore) => next.jobs[Int(chore)].work += fuss_work(level)
-    :office(wing) => for chore in wing.chores() {
-      next.jobs[Int(chore)].paperwork += office_paperwork
+    :office(wing) => for at, chore in Chore.all {
+      invariant every other: Chore {
+        next.job(other).paperwork
+          == (old palace).job(other).paperwork
+            + (if Int(other) < at { @new_paperwork(other) } else { 0 })
+      }
+
+      if chore.wing == wing { next.jobs[Int(chore)].paperwork += office_paperwork }
     }
     :red_tape(chore, need) => next.network.link(chore, need)
   }

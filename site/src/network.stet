@@ -55,6 +55,13 @@ pub spec fn Network.leads(self, chain: [Chore], first: Chore, last: Chore) -> Bo
   chain.size > 0 and chain[0] == first and chain[chain.size - 1] == last and @is_chain(chain)
 }
 
+// Whether `later` is `earlier`, or waits for it through any number of other chores.
+pub spec fn Network.follows(self, later: Chore, earlier: Chore) -> Bool {
+  decreases @rank(later)
+
+  later == earlier or any need in @needs(later) { @follows(need, earlier) }
+}
+
 // Every chore once, each after all that it waits for.
 pub fn Network.in_order(self) -> List<Chore> {
   claim every chore: Chore { result.has(chore) }
@@ -82,6 +89,7 @@ fn Network.sorted_by_rank(self, chores: [Chore]) -> List<Chore> {
 // For each chore, a chain that leads to it from `first`, or an empty list if none does.
 pub fn Network.chains_from(self, first: Chore) -> List<List<Chore>> {
   claim result.size == chore_count and not result[Int(first)].is_empty()
+  claim every chore: Chore { result[Int(chore)].is_empty() != @follows(chore, first) }
   claim every chore: Chore {
     result[Int(chore)].is_empty() or @leads(result[Int(chore)], first, chore)
   }
@@ -101,6 +109,7 @@ pub fn Network.chains_from(self, first: Chore) -> List<List<Chore>> {
         or (order[..at].has(other) and @leads(chains[Int(other)], first, other))
     }
 
+    invariant every done in order[..at] { chains[Int(done)].is_empty() != @follows(done, first) }
     invariant every done in order[..at] {
       every need in @needs(done) {
         chains[Int(need)].is_empty() or not chains[Int(done)].is_empty()
@@ -119,10 +128,9 @@ pub fn Network.chains_from(self, first: Chore) -> List<List<Chore>> {
 
 // Makes `chore` wait for `need`, unless that would close a circle.
 pub fn Network.link(edit self, chore: Chore, need: Chore) fails Circle {
+  claim fails == (old self).follows(need, chore)
   claim if fails { identical(self, old self) }
-  claim if fails {
-    (old self).leads((old self).chains_from(chore)[Int(need)], chore, need)
-  }
+  claim if fails Circle { chain } { (old self).leads(chain, chore, need) }
 
   claim if succeeds { @needs(chore) == old @needs(chore) + [need] }
   claim every other: Chore { other == chore or @needs(other) == old @needs(other) }
