@@ -68,6 +68,10 @@ pub spec fn Decree.is_circular(self, palace: Palace) -> Bool {
   self is :red_tape(chore, need) and palace.network.follows(need, chore)
 }
 
+pub spec fn Decree.is_needless(self, palace: Palace) -> Bool {
+  self is :red_tape(chore, need) and palace.network.follows(chore, need)
+}
+
 // Fails with a Circle if the decree is red tape that would close one.
 pub fn Decree.applied_to(self, take palace: Palace, level: Size) -> Palace {
   claim if succeeds { @is_carried_out(level, palace, result) }

@@ -66,8 +66,40 @@ pub fn Game.level(self, decree: Decree) -> Size {
   @statutes.count(statute => statute.decree.is_in_series_with(decree))
 }
 
+// The decree could be sealed today, if the King had the cookies.
+pub spec fn Game.allows(self, decree: Decree) -> Bool {
+  not @is_over()
+    and not @has_run_out_of(decree)
+    and not decree.is_circular(@palace)
+    and not decree.is_needless(@palace)
+}
+
+pub spec fn Game.has_run_out_of(self, decree: Decree) -> Bool {
+  decree is not :red_tape(_, _)
+    and @statutes.count(statute => statute.decree == decree) >= top_level
+}
+
+// The reason that the King is given is a true one, and a rule is named before a price.
+pub spec fn Game.is_reason(self, refusal: Refusal, decree: Decree) -> Bool {
+  match refusal {
+    :month_over => @is_over()
+    :no_more_room => not @is_over() and @has_run_out_of(decree)
+    :circular(chain) => not @is_over()
+      and decree is :red_tape(chore, need)
+      and @palace.network.leads(chain, chore, need)
+    :already_waits =>
+      not @is_over() and decree.is_needless(@palace) and not decree.is_circular(@palace)
+    :too_dear(shortfall) =>
+      @allows(decree) and 0 < shortfall == decree.price(@level(decree), @day()) - @cookies
+  }
+}
+
 // What the decree would do to the palace, whether or not the King can afford it.
 pub fn Game.preview(self, decree: Decree) -> Palace fails Refusal {
+  claim succeeds == @allows(decree)
+  claim if succeeds { decree.is_carried_out(@level(decree), @palace, result) }
+  claim if fails refusal { @is_reason(refusal, decree) }
+
   if @is_over() { fail Refusal.month_over }
   if decree is not :red_tape(_, _) and @level(decree) >= top_level { fail Refusal.no_more_room }
   next = decree.applied_to(@palace, @level(decree)) catch circle {
@@ -83,9 +115,29 @@ pub fn Game.preview(self, decree: Decree) -> Palace fails Refusal {
 }
 
 pub fn Game.enact(edit self, decree: Decree) fails Refusal {
-  claim if fails { identical(self, old self) }
+  spec before = old self
+  spec cost = decree.price(before.level(decree), before.day())
+  claim succeeds == (before.allows(decree) and cost <= before.cookies)
+  claim if fails refusal {
+    before.is_reason(refusal, decree) and identical(self, before)
+  }
+
   claim if succeeds {
-    @cookies == old @cookies - decree.price(old @level(decree), old @day())
+    decree.is_carried_out(before.level(decree), before.palace, @palace)
+      and @cookies == before.cookies - cost
+      and identical(@diary, before.diary)
+  }
+
+  // The statute book gains one line, which says what was done.
+  claim if succeeds {
+    @statutes.size == before.statutes.size + 1
+      and @statutes[..before.statutes.size] == before.statutes
+      and @statutes.last() is some(statute)
+      and statute.decree == decree
+      and statute.day == before.day()
+      and statute.level == before.level(decree)
+      and statute.price == cost
+      and statute.delay == Schedule(@palace).end - Schedule(before.palace).end
   }
 
   next = @preview(decree)
