@@ -1,7 +1,7 @@
 // A month of afternoons: the cookie jar, the statute book and the diary.
 import ./chores { Chore }
 import ./decrees { Decree, top_level }
-import ./nanny { Reassignment, best_reassignment, end_after, reassigned }
+import ./nanny { Reassignment, best_reassignment, end_after, is_possible, reassigned }
 import ./palace { Palace, Seconds }
 import ./schedule { Schedule }
 
@@ -184,6 +184,21 @@ pub fn Game.play_day(edit self) {
   } else {
     identical(@palace, before)
   }
+
+  // The diary gains the entry that was forecast, and it says what really happened.
+  claim @diary == old @diary + [(old self).forecast()]
+  claim @diary.last() is some(entry)
+    and entry.end == Schedule(before).end
+    and entry.saved == entry.end - Schedule(@palace).end
+    and if entry.move is some(move) {
+      is_possible(before, move) and identical(@palace, reassigned(before, move)) and entry.saved > 0
+    } else {
+      identical(@palace, before)
+    }
+
+  claim @is_won() == (Schedule(before).end >= supper)
+  claim @is_over() == (@is_won() or old @day() == days_in_month)
+  claim identical(@statutes, old @statutes) and not @can_repeal()
 
   entry = @forecast()
   if entry.move is some(move) { @palace = reassigned(@palace, move) }

@@ -45,10 +45,18 @@ pub fn best_reassignment(palace: Palace) -> Reassignment? {
     if is_possible(palace, other) { best_end <= end_after(palace, other) }
   }
 
+  // Of moves that save the same, she takes the servant from the chore with the most time to spare.
+  spec spare = Schedule(palace).slacks(palace)
+  claim if result is some(move) {
+    every other: Reassignment {
+      if is_possible(palace, other) and end_after(palace, other) == best_end {
+        spare[Int(other.from)] <= spare[Int(move.from)]
+      }
+    }
+  }
+
   schedule = Schedule(palace)
   slacks = schedule.slacks(palace)
-
-  // Of moves that save the same, she takes the servant from the chore with the most time to spare.
   best =
     try possible_moves(palace).min_by(move => (end_after(palace, move), -slacks[Int(move.from)]))
   if end_after(palace, best) < schedule.end { best } else { none }
