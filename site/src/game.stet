@@ -1,7 +1,8 @@
 // A month of afternoons: the cookie jar, the statute book and the diary.
+import ./books { Entry, Statute, is_accounted_for, times_decreed }
 import ./chores { Chore }
 import ./decrees { Decree, top_level }
-import ./nanny { Reassignment, best_reassignment, end_after, is_possible, reassigned }
+import ./nanny { best_reassignment, end_after, is_possible, reassigned }
 import ./palace { Palace, Seconds }
 import ./schedule { Schedule }
 
@@ -10,18 +11,6 @@ pub const first_cookies = 50
 
 // Lunch ends at one o'clock, and supper is at six.
 pub const supper: Seconds = 5 * 60 * 60
-
-// `delay` is how much later the decree made the nap, when it was sealed.
-pub data Statute { decree: Decree, day: Size, level: Size, price: Size, delay: Int }
-
-// An afternoon, and the night after it. `saved` is the seconds that Nanny's move saved.
-pub data Entry { end: Seconds, move: Reassignment? = none, saved: Int = 0 }
-
-pub fn Entry.earnings(self) -> Int {
-  claim result * 60 <= @end < (result + 1) * 60
-
-  @end / 60
-}
 
 pub type Refusal =
   | month_over
@@ -45,6 +34,26 @@ pub type Game {
       + @diary.sum(entry => entry.end / 60)
       - @statutes.sum(statute => Int(statute.price))
   claim @diary.size <= days_in_month and @drafts.size <= @statutes.size
+  // Nothing happens to the palace that isn't in the books, and a repeal keeps that true.
+  claim is_accounted_for(@palace, @statutes, @diary)
+  claim every i in 0..@drafts.size {
+    is_accounted_for(@drafts[i], @statutes[..@statutes.size - @drafts.size + i], @diary)
+  }
+
+  // There's a draft for each of today's decrees, and none for an earlier day's.
+  claim every i in 0..@statutes.size {
+    if i < @statutes.size - @drafts.size {
+      @statutes[i].day <= @diary.size
+    } else {
+      @statutes[i].day == @diary.size + 1
+    }
+  }
+
+  // The past is never rewritten, even by a method that's added later.
+  claim every method {
+    sealed = (old self).statutes.size - (old self).drafts.size
+    @diary.starts_with((old self).diary) and @statutes.starts_with((old self).statutes[..sealed])
+  }
 
 pub fn Game.new() -> Game {
   claim identical(result.palace, Palace())
@@ -63,6 +72,12 @@ pub fn Game.day(self) -> Size {
 }
 
 pub fn Game.level(self, decree: Decree) -> Size {
+  claim if decree is :red_tape(_, _) {
+    result == @statutes.count(statute => statute.decree is :red_tape(_, _))
+  } else {
+    result == times_decreed(@statutes, decree)
+  }
+
   @statutes.count(statute => statute.decree.is_in_series_with(decree))
 }
 
@@ -75,8 +90,7 @@ pub spec fn Game.allows(self, decree: Decree) -> Bool {
 }
 
 pub spec fn Game.has_run_out_of(self, decree: Decree) -> Bool {
-  decree is not :red_tape(_, _)
-    and @statutes.count(statute => statute.decree == decree) >= top_level
+  decree is not :red_tape(_, _) and times_decreed(@statutes, decree) >= top_level
 }
 
 // The reason that the King is given is a true one, and a rule is named before a price.
@@ -140,6 +154,8 @@ pub fn Game.enact(edit self, decree: Decree) fails Refusal {
       and statute.delay == Schedule(@palace).end - Schedule(before.palace).end
   }
 
+  claim if succeeds { identical(@drafts, before.drafts + [before.palace]) }
+
   next = @preview(decree)
   level = @level(decree)
   day = @day()
@@ -152,13 +168,37 @@ pub fn Game.enact(edit self, decree: Decree) fails Refusal {
   @drafts.push(replace(edit @palace, next))
 }
 
-pub fn Game.can_repeal(self) -> Bool { not @drafts.is_empty() }
+pub fn Game.can_repeal(self) -> Bool {
+  claim result == (@statutes.last() is some(statute) and statute.day > @diary.size)
+
+  not @drafts.is_empty()
+}
 
 // Takes back the latest of today's decrees, for a full refund.
 pub fn Game.repeal(edit self) {
+  spec before = old self
+  claim if before.can_repeal() and before.statutes.last() is some(statute) {
+    @statutes + [statute] == before.statutes
+      and @cookies == before.cookies + statute.price
+      and identical(@diary, before.diary)
+      and identical(@drafts + [@palace], before.drafts)
+  } else {
+    identical(self, before)
+  }
+
   @palace = @drafts.pop() else return
   statute = @statutes.pop() else panic("each draft has a statute")
   @cookies += statute.price
+}
+
+// Nothing calls this. It proves that a repeal puts back the whole game, just as it was.
+pub fn repeal_undoes(game: Game, decree: Decree) -> ProofOnly<Bool> {
+  claim result
+
+  var changed = game
+  changed.enact(decree) catch _ { return proof_only(true) }
+  changed.repeal()
+  proof_only(identical(changed, game))
 }
 
 pub fn Game.would_end_with(self, today: Entry) -> Bool {

@@ -39,7 +39,7 @@ test "a king who decrees nothing loses on the thirtieth day" {
   expect game.enact(:fuss(:wake_cow)) fails Refusal.month_over
 }
 
-// The kitchen's chain takes 12 minutes here, once the cow is awake.
+// The kitchen's chain takes 12 minutes here, once the cow is awake. Only a test can set a job so.
 fn with_sleepy_cow(minutes: u16) -> Game {
   var game = Game()
   game.palace.jobs[Int(Chore.wake_cow)].work = minutes

@@ -3,7 +3,8 @@
 // Each .txt was worked out apart from this program. Don't rewrite one to match a change.
 import json
 import test_tabs { open_tab }
-import ./game { Entry, Game, Statute }
+import ./books { Entry, Statute }
+import ./game { Game }
 import ./helpers { read }
 import ./saving { Save, save }
 

@@ -1,6 +1,6 @@
 // What takes the desk's place during the afternoon and the night, and Nanny's plan beneath it.
+import ./books { Entry }
 import ./chores { Chore }
-import ./game { Entry }
 import ./nanny { Reassignment }
 import ./reign
 import ./words { clock_face, cookie_count, quoted, time_span }

@@ -1,0 +1,48 @@
+// The statute book and the diary, which between them account for everything in the palace.
+import ./chores { Chore, customary_needs }
+import ./decrees { Decree, fuss_work, office_paperwork, top_level }
+import ./nanny { Reassignment }
+import ./palace { Palace, Seconds }
+
+// `delay` is how much later the decree made the nap, when it was sealed.
+pub data Statute { decree: Decree, day: Size, level: Size, price: Size, delay: Int }
+
+// An afternoon, and the night after it. `saved` is the seconds that Nanny's move saved.
+pub data Entry { end: Seconds, move: Reassignment? = none, saved: Int = 0 }
+
+pub fn Entry.earnings(self) -> Int {
+  claim result * 60 <= @end < (result + 1) * 60
+
+  @end / 60
+}
+
+pub spec fn times_decreed(statutes: [Statute], decree: Decree) -> Int {
+  statutes.count(statute => statute.decree == decree)
+}
+
+// The palace is the customary one, changed by these decrees and moves and by nothing else.
+pub spec fn is_accounted_for(palace: Palace, statutes: [Statute], diary: [Entry]) -> Bool {
+  every chore: Chore {
+    fusses = times_decreed(statutes, :fuss(chore))
+    offices = times_decreed(statutes, :office(chore.wing))
+    job = palace.job(chore)
+    fusses <= top_level
+      and offices <= top_level
+      and job.work == chore.work + work_of_fusses(fusses)
+      and job.paperwork == offices * office_paperwork
+      and job.crew == chore.first_crew + diary.sum(entry => servants_gained(entry, chore))
+      and palace.needs(chore)
+        == customary_needs(chore) + statutes.flat_map(statute => statute.decree.new_needs(chore))
+  }
+}
+
+spec fn work_of_fusses(fusses: Int) -> Int {
+  (if fusses > 0 { fuss_work(0) } else { 0 })
+    + (if fusses > 1 { fuss_work(1) } else { 0 })
+    + (if fusses > 2 { fuss_work(2) } else { 0 })
+}
+
+spec fn servants_gained(entry: Entry, chore: Chore) -> Int {
+  move = entry.move else return 0
+  if chore == move.to { 1 } else if chore == move.from { -1 } else { 0 }
+}
