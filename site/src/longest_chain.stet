@@ -27,9 +27,11 @@ pub proof fn some_chain_is_as_long(palace: Palace, schedule: Schedule, last: Cho
   }
 }
 
-spec fn length(palace: Palace, chain: [Chore]) -> Int { chain.sum(chore => palace.duration(chore)) }
+pub spec fn length(palace: Palace, chain: [Chore]) -> Int {
+  chain.sum(chore => palace.duration(chore))
+}
 
-spec fn tight_chain(palace: Palace, schedule: Schedule, last: Chore) -> [Chore] {
+pub spec fn tight_chain(palace: Palace, schedule: Schedule, last: Chore) -> [Chore] {
   decreases palace.network.rank(last)
 
   need = held_up_by(palace, schedule, last) else return [last]

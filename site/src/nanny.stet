@@ -1,4 +1,6 @@
 // Each night, Nanny moves the one servant whose move saves the most time.
+must not panic
+
 import ./chores { Chore, largest_crew }
 import ./palace { Job, Palace, Seconds }
 import ./schedule { Schedule }

@@ -1,10 +1,12 @@
 // Which chores wait for which. A Network can't hold a circular wait.
+must not panic
+
 import ./chores { Chore, chore_count, customary_needs }
 
 // In `chain`, each chore already waits for the one before it, so the first can't wait for the last.
 pub data Circle { chain: List<Chore> }
 
-pub type Rank = Int where it >= 0
+pub type Rank = Int where 0 <= it <= chore_count
 
 pub type Network { prerequisites: List<List<Chore>>, ranks: List<Rank> }
   claim @prerequisites.size == chore_count and @ranks.size == chore_count
@@ -29,13 +31,13 @@ pub fn Network.customary() -> Network {
 }
 
 // This is worked out by the build, so a circle in the table could never reach a player.
-const customary_network = link_customary_needs()
+const customary_network = link_customary_needs() else panic("the customary chores wait in a circle")
 
-fn link_customary_needs() -> Network {
+fn link_customary_needs() -> Network? {
   var network = Network.unlinked()
   for chore in Chore.all {
     for need in customary_needs(chore) {
-      network.link(chore, need) catch _ { panic("the customary chores wait in a circle") }
+      network.link(chore, need) catch _ { return none }
     }
   }
 
@@ -140,13 +142,27 @@ pub fn Network.link(edit self, chore: Chore, need: Chore) fails Circle {
 
   // The chore and all that follow it move up together, until they outrank `need`.
   lift = max(0, @rank(need) + 1 - @rank(chore))
-  @ranks = List.filled_by(chore_count, i => if chains[i].is_empty() {
+  lifted = List.filled_by(chore_count, i => if chains[i].is_empty() {
     @ranks[i]
   } else {
     @ranks[i] + lift
   })
 
+  @ranks = closed_up(lifted)
   @prerequisites[Int(chore)].push(need)
+}
+
+// Ranks in the same order with the gaps taken out, since each lift could otherwise double them.
+fn closed_up(ranks: [Int]) -> List<Rank> {
+  require ranks.size == chore_count
+  claim result.size == chore_count
+  claim every i in 0..chore_count {
+    every j in 0..chore_count {
+      if ranks[i] < ranks[j] { result[i] < result[j] }
+    }
+  }
+
+  ranks.map(rank => ranks.count(other => other < rank))
 }
 
 // No chain of waits, however long, comes back to where it began.

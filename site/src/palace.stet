@@ -1,8 +1,13 @@
 // All that decides how long an afternoon lasts: the waits, the work and who does it.
+must not panic
+
 import ./chores { Chore, Crew, chore_count, customary_needs }
 import ./network { Network }
 
 pub type Seconds = Int where it >= 0
+
+// No chore can take longer than this, with all the work and paperwork that a Job can hold.
+pub const longest_duration = 2 * 60 * Int(u16.max_value())
 
 // `work` and `paperwork` are in minutes. A crew shares the work, but nobody can hurry paperwork.
 pub data Job { work: u16, paperwork: u16 = 0, crew: Crew }
@@ -10,6 +15,7 @@ pub data Job { work: u16, paperwork: u16 = 0, crew: Crew }
 // A minute divides evenly among a crew of any size, so nothing is rounded here.
 pub fn Job.duration(self) -> Seconds {
   claim (result - @paperwork * 60) * @crew == @work * 60
+  claim result <= longest_duration
 
   Int(@work) * 60 / @crew + Int(@paperwork) * 60
 }

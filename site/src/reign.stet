@@ -4,6 +4,7 @@ import ./decrees { Decree }
 import ./game { Game, Refusal }
 import ./saving { Save, Wins, save }
 import ./schedule { Schedule }
+import ./time_to_spare { time_to_spare }
 
 pub type Phase = morning | afternoon | night | ended
 
@@ -20,7 +21,7 @@ var is_night = false
 // These are what the page shows. `now` is in seconds after lunch.
 pub live game = @replayed else @latest
 pub live schedule = Schedule(@game.palace)
-pub live slacks = @schedule.slacks(@game.palace)
+pub live slacks = time_to_spare(@game.palace)
 pub live now = if @phase == :ended { Int(@schedule.end) } else { @replay_clock }
 pub live cookies = @game.cookies + @replay_clock / 60
 pub live diary = if @phase == :afternoon { @game.diary } else { @latest.diary }

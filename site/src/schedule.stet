@@ -1,6 +1,8 @@
 // When each chore starts and finishes, in seconds after lunch.
+must not panic
+
 import ./chores { Chore, chore_count }
-import ./palace { Palace, Seconds }
+import ./palace { Palace, Seconds, longest_duration }
 
 pub data Span { start: Seconds = 0, finish: Seconds = 0 }
 
@@ -40,6 +42,7 @@ pub fn Schedule.new(palace: Palace) -> Schedule {
   order = palace.network.in_order()
   for at, chore in order {
     invariant every done in order[..at] { is_on_time(palace, spans, done) }
+    invariant every span in spans { span.finish <= at * longest_duration }
 
     start = latest_finish(spans, palace.needs(chore))
     spans[Int(chore)] = Span { start, finish: start + palace.duration(chore) }
@@ -60,14 +63,93 @@ fn latest_finish(spans: [Span], chores: [Chore]) -> Seconds {
 }
 
 // How long each chore could overrun without delaying the nap. That's zero on a longest chain.
+// time_to_spare.stet proves both of those things.
 pub fn Schedule.slacks(self, palace: Palace) -> List<Int> {
+  proved require @fits(palace)
+  claim result.size == chore_count
+  claim every chore: Chore {
+    0 <= result[Int(chore)] == @deadlines(palace)[Int(chore)] - @finish(chore)
+  }
+
+  deadlines = @deadlines(palace)
+  Chore.all.map(chore => deadlines[Int(chore)] - @finish(chore))
+}
+
+// A chore's deadline is the nap, or else the last moment at which one that waits for it could
+// start.
+pub spec fn Schedule.has_deadlines(self, palace: Palace, deadlines: [Int]) -> Bool {
+  deadlines.size == chore_count
+    and (every chore: Chore { @finish(chore) <= deadlines[Int(chore)] <= @end })
+    and (every chore: Chore {
+      every need in palace.needs(chore) {
+        deadlines[Int(need)] <= deadlines[Int(chore)] - palace.duration(chore)
+      }
+    })
+    and every chore: Chore {
+      deadlines[Int(chore)] == @end
+        or any next in Chore.all { sets_deadline(palace, deadlines, next, chore) }
+    }
+}
+
+pub spec fn sets_deadline(palace: Palace, deadlines: [Int], next: Chore, chore: Chore) -> Bool {
+  require deadlines.size == chore_count
+
+  palace.needs(next).has(chore)
+    and deadlines[Int(chore)] == deadlines[Int(next)] - palace.duration(next)
+}
+
+pub fn Schedule.deadlines(self, palace: Palace) -> List<Int> {
+  proved require @fits(palace)
+  claim @has_deadlines(palace, result)
+
   var deadlines = List.filled(chore_count, Int(@end))
-  for chore in reverse palace.network.in_order() {
-    latest_start = deadlines[Int(chore)] - palace.duration(chore)
-    for need in palace.needs(chore) {
-      deadlines[Int(need)] = min(deadlines[Int(need)], latest_start)
+  order = palace.network.in_order()
+  for at, chore in reverse order {
+    invariant every other: Chore { @finish(other) <= deadlines[Int(other)] <= @end }
+    invariant every i in at..order.size {
+      every need in palace.needs(order[i]) {
+        deadlines[Int(need)] <= deadlines[Int(order[i])] - palace.duration(order[i])
+      }
+    }
+
+    invariant every other: Chore {
+      deadlines[Int(other)] == @end
+        or any i in at..order.size { sets_deadline(palace, deadlines, order[i], other) }
+    }
+
+    // What's done is settled, since no chore waits for one that comes later in the order.
+    prove every i in at..order.size { not palace.needs(chore).has(order[i]) }
+    spec before = deadlines
+    bring_forward(
+      edit deadlines,
+      palace.needs(chore),
+      deadlines[Int(chore)] - palace.duration(chore),
+    )
+    prove every i in at..order.size { deadlines[Int(order[i])] == before[Int(order[i])] }
+    prove every other: Chore {
+      deadlines[Int(other)] == before[Int(other)]
+        or sets_deadline(palace, deadlines, order[at], other)
     }
   }
 
-  Chore.all.map(chore => deadlines[Int(chore)] - @finish(chore))
+  prove every next: Chore { Chore.all[Int(next)] == next }
+  deadlines
+}
+
+fn bring_forward(edit deadlines: List<Int>, chores: [Chore], latest: Int) {
+  require deadlines.size == chore_count
+  claim deadlines.size == chore_count
+  claim every chore: Chore {
+    before = (old deadlines)[Int(chore)]
+    deadlines[Int(chore)] == if chores.has(chore) { min(before, latest) } else { before }
+  }
+
+  for at, chore in chores {
+    invariant every other: Chore {
+      before = (old deadlines)[Int(other)]
+      deadlines[Int(other)] == if chores[..at].has(other) { min(before, latest) } else { before }
+    }
+
+    deadlines[Int(chore)] = min(deadlines[Int(chore)], latest)
+  }
 }
