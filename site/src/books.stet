@@ -1,11 +1,13 @@
 // The statute book and the diary, which between them account for everything in the palace.
+must not panic
+
 import ./chores { Chore, customary_needs }
-import ./decrees { Decree, fuss_work, office_paperwork, top_level }
+import ./decrees { Decree, Level, fuss_work, office_paperwork, top_level }
 import ./nanny { Reassignment }
 import ./palace { Palace, Seconds }
 
 // `delay` is how much later the decree made the nap, when it was sealed.
-pub data Statute { decree: Decree, day: Size, level: Size, price: Size, delay: Int }
+pub data Statute { decree: Decree, day: Size, level: Level, price: Size, delay: Int }
 
 // An afternoon, and the night after it. `saved` is the seconds that Nanny's move saved.
 pub data Entry { end: Seconds, move: Reassignment? = none, saved: Int = 0 }

@@ -1,4 +1,6 @@
 // What the King may decree, what it costs, and what it does to the palace.
+must not panic
+
 import ./chores { Chore, Wing, wing_count }
 import ./network { Circle }
 import ./palace { Job, Palace }
@@ -14,12 +16,15 @@ pub type Decree =
   | office(Wing)                         // Paperwork for every chore in a wing.
   | red_tape(chore: Chore, need: Chore)  // The chore has to wait for another.
 
-// A decree's `level` is how many of its series came before it. All red tape is one series.
+// How many of a decree's series came before it. Game proves that a month can't pay for more.
+pub type Level = Int where 0 <= it <= 10_000
+
+// All red tape is one series.
 pub fn Decree.is_in_series_with(self, other: Decree) -> Bool {
   self == other or (self is :red_tape(_, _) and other is :red_tape(_, _))
 }
 
-pub table fuss_work(level: Size) -> u16 {
+pub table fuss_work(level: Level) -> u16 {
   0    => 6
   1    => 10
   else => 16
@@ -28,7 +33,7 @@ pub table fuss_work(level: Size) -> u16 {
 // The King holds a grudge against a different wing each day, and its fusses are half price.
 pub fn grudge(day: Size) -> Wing { Wing.all[day % wing_count] }
 
-pub fn Decree.full_price(self, level: Size) -> Size {
+pub fn Decree.full_price(self, level: Level) -> Size {
   match self {
     :fuss(_) => 30 + 30 * level * level
     :office(_) => 60 + 60 * level
@@ -36,13 +41,13 @@ pub fn Decree.full_price(self, level: Size) -> Size {
   }
 }
 
-pub fn Decree.price(self, level: Size, day: Size) -> Size {
+pub fn Decree.price(self, level: Level, day: Size) -> Size {
   is_grudge = self is :fuss(chore) and chore.wing == grudge(day)
   if is_grudge { @full_price(level) / 2 } else { @full_price(level) }
 }
 
 // All that a decree adds to one chore: work, paperwork and waits.
-pub spec fn Decree.new_work(self, level: Size, chore: Chore) -> Int {
+pub spec fn Decree.new_work(self, level: Level, chore: Chore) -> Int {
   if self == :fuss(chore) { fuss_work(level) } else { 0 }
 }
 
@@ -55,7 +60,7 @@ pub spec fn Decree.new_needs(self, chore: Chore) -> [Chore] {
 }
 
 // `after` is `before` with this decree carried out, and with no other change.
-pub spec fn Decree.is_carried_out(self, level: Size, before: Palace, after: Palace) -> Bool {
+pub spec fn Decree.is_carried_out(self, level: Level, before: Palace, after: Palace) -> Bool {
   every chore: Chore {
     after.job(chore).work == before.job(chore).work + @new_work(level, chore)
       and after.job(chore).paperwork == before.job(chore).paperwork + @new_paperwork(chore)
@@ -73,7 +78,13 @@ pub spec fn Decree.is_needless(self, palace: Palace) -> Bool {
 }
 
 // Fails with a Circle if the decree is red tape that would close one.
-pub fn Decree.applied_to(self, take palace: Palace, level: Size) -> Palace {
+pub fn Decree.applied_to(self, take palace: Palace, level: Level) -> Palace {
+  // A Job's numbers have room for what's added.
+  proved require every chore: Chore {
+    palace.job(chore).work + @new_work(level, chore) <= u16.max_value()
+      and palace.job(chore).paperwork + @new_paperwork(chore) <= u16.max_value()
+  }
+
   claim if succeeds { @is_carried_out(level, palace, result) }
   claim fails == @is_circular(palace)
   claim if fails Circle { chain } {

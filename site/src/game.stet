@@ -1,7 +1,9 @@
 // A month of afternoons: the cookie jar, the statute book and the diary.
+must not panic
+
 import ./books { Entry, Statute, is_accounted_for, times_decreed }
 import ./chores { Chore }
-import ./decrees { Decree, top_level }
+import ./decrees { Decree, Level, top_level }
 import ./nanny { best_reassignment, end_after, is_possible, reassigned }
 import ./palace { Palace, Seconds }
 import ./schedule { Schedule }
@@ -11,6 +13,9 @@ pub const first_cookies = 50
 
 // Lunch ends at one o'clock, and supper is at six.
 pub const supper: Seconds = 5 * 60 * 60
+
+// Until a month is won, each of its afternoons ends before supper.
+const most_cookies = first_cookies + days_in_month * supper / 60
 
 pub type Refusal =
   | month_over
@@ -34,6 +39,11 @@ pub type Game {
       + @diary.sum(entry => entry.end / 60)
       - @statutes.sum(statute => Int(statute.price))
   claim @diary.size <= days_in_month and @drafts.size <= @statutes.size
+  // Play stops at the first supper, which limits what can be earned, and so what can be bought.
+  claim every i in 1..@diary.size { @diary[i - 1].end < supper }
+  claim every statute in @statutes { statute.price > 0 }
+  claim @statutes.size <= most_cookies
+
   // Nothing happens to the palace that isn't in the books, and a repeal keeps that true.
   claim is_accounted_for(@palace, @statutes, @diary)
   claim every i in 0..@drafts.size {
@@ -41,6 +51,7 @@ pub type Game {
   }
 
   // There's a draft for each of today's decrees, and none for an earlier day's.
+  claim if @is_over() { @drafts.is_empty() }
   claim every i in 0..@statutes.size {
     if i < @statutes.size - @drafts.size {
       @statutes[i].day <= @diary.size
@@ -71,7 +82,7 @@ pub fn Game.day(self) -> Size {
   if @is_over() { @diary.size } else { @diary.size + 1 }
 }
 
-pub fn Game.level(self, decree: Decree) -> Size {
+pub fn Game.level(self, decree: Decree) -> Level {
   claim if decree is :red_tape(_, _) {
     result == @statutes.count(statute => statute.decree is :red_tape(_, _))
   } else {
@@ -156,6 +167,7 @@ pub fn Game.enact(edit self, decree: Decree) fails Refusal {
 
   claim if succeeds { identical(@drafts, before.drafts + [before.palace]) }
 
+  proof funds_are_limited(self)
   next = @preview(decree)
   level = @level(decree)
   day = @day()
@@ -186,6 +198,7 @@ pub fn Game.repeal(edit self) {
     identical(self, before)
   }
 
+  proof funds_are_limited(self)
   @palace = @drafts.pop() else return
   statute = @statutes.pop() else panic("each draft has a statute")
   @cookies += statute.price
@@ -240,9 +253,20 @@ pub fn Game.play_day(edit self) {
   claim @is_over() == (@is_won() or old @day() == days_in_month)
   claim identical(@statutes, old @statutes) and not @can_repeal()
 
+  proof funds_are_limited(self)
   entry = @forecast()
   if entry.move is some(move) { @palace = reassigned(@palace, move) }
   @cookies += entry.earnings()
   @diary.push(entry)
   @drafts.clear()
+}
+
+proof fn funds_are_limited(game: Game) {
+  spec spent = game.statutes.sum(statute => Int(statute.price))
+  claim if not game.is_over() { game.statutes.size <= spent <= most_cookies - game.cookies }
+
+  if not game.is_over() {
+    prove every entry in game.diary { entry.end < supper }
+    prove game.diary.sum(entry => entry.end / 60) <= game.diary.size * (supper / 60)
+  }
 }

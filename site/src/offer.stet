@@ -1,10 +1,12 @@
 // What the desk says about a decree before it's bought.
-import ./decrees { Decree }
+must not panic
+
+import ./decrees { Decree, Level }
 import ./game { Game, Refusal }
 import ./schedule { Schedule }
 
 // `schedule` is the afternoon as it would be, and `delay` is how much later its nap is.
-pub data Offer { decree: Decree, level: Size, price: Size, schedule: Schedule, delay: Int }
+pub data Offer { decree: Decree, level: Level, price: Size, schedule: Schedule, delay: Int }
 
 pub fn Offer.new(game: Game, decree: Decree) -> Offer fails Refusal {
   schedule = Schedule(game.preview(decree))

@@ -1,5 +1,7 @@
 // A save has only what the player did. Loading plays that again through the rules, so no save can
 // hold a circle or a cookie that wasn't earned.
+must not panic
+
 import json { Json }
 import ./decrees { Decree }
 import ./game { Game }
