@@ -4,6 +4,7 @@ must not panic
 import ./chores { Chore, Wing, wing_count }
 import ./network { Circle }
 import ./palace { Job, Palace }
+import ./schedule { Schedule, more_to_do_ends_no_sooner }
 
 // A chore can bear this many fusses, and a wing this many offices.
 pub const top_level = 3
@@ -122,6 +123,23 @@ pub fn Decree.applied_to(self, take palace: Palace, level: Level) -> Palace {
 
 spec fn is_no_easier(job: Job, before: Job) -> Bool {
   job.work >= before.work and job.paperwork >= before.paperwork and job.crew == before.crew
+}
+
+pub proof fn decree_never_hastens_the_nap(
+  decree: Decree,
+  level: Level,
+  before: Palace,
+  after: Palace,
+) {
+  require decree.is_carried_out(level, before, after)
+  claim Schedule(after).end >= Schedule(before).end
+
+  prove every chore: Chore { after.duration(chore) >= before.duration(chore) }
+  prove every chore: Chore {
+    Schedule(after).finish(chore) >= Schedule(before).finish(chore)
+  } by {
+    more_to_do_ends_no_sooner(before, after, Schedule(before), Schedule(after), chore)
+  }
 }
 
 expect (grudge(1), grudge(2), grudge(6), grudge(7)) == (:bedroom, :library, :garden, :bedroom)

@@ -3,7 +3,7 @@ must not panic
 
 import ./books { Entry, Statute, is_accounted_for, times_decreed }
 import ./chores { Chore }
-import ./decrees { Decree, Level, top_level }
+import ./decrees { Decree, Level, decree_never_hastens_the_nap, top_level }
 import ./nanny { best_reassignment, end_after, is_possible, reassigned }
 import ./palace { Palace, Seconds }
 import ./schedule { Schedule }
@@ -166,6 +166,10 @@ pub fn Game.enact(edit self, decree: Decree) fails Refusal {
   }
 
   claim if succeeds { identical(@drafts, before.drafts + [before.palace]) }
+  claim if succeeds { identical(@palace, before.preview(decree)) }
+
+  // The King never pays for an earlier nap.
+  claim Schedule(@palace).end >= Schedule(before.palace).end
 
   proof funds_are_limited(self)
   next = @preview(decree)
@@ -174,6 +178,7 @@ pub fn Game.enact(edit self, decree: Decree) fails Refusal {
   price = decree.price(level, day)
   if price > @cookies { fail Refusal.too_dear(price - @cookies) }
 
+  proof decree_never_hastens_the_nap(decree, level, @palace, next)
   delay = Int(Schedule(next).end) - Schedule(@palace).end
   @cookies -= price
   @statutes.push(Statute { decree, day, level, price, delay })

@@ -1,6 +1,7 @@
 // What the desk says about a decree before it's bought.
 must not panic
 
+import ./books { Statute }
 import ./decrees { Decree, Level }
 import ./game { Game, Refusal }
 import ./schedule { Schedule }
@@ -15,8 +16,37 @@ pub fn Offer.new(game: Game, decree: Decree) -> Offer fails Refusal {
   Offer { decree, level, price: decree.price(level, game.day()), schedule, delay }
 }
 
+// Nothing calls this. It proves that the King is charged what he was quoted, and gets what he was
+// shown.
+pub fn offer_is_honored(game: Game, decree: Decree) -> Bool {
+  claim result
+
+  offer = offer_for(game, decree)
+  var sealed = game
+  sealed.enact(decree) catch refusal {
+    return if offer is some(quoted) {
+      refusal == :too_dear(quoted.price - game.cookies)
+    } else {
+      true
+    }
+  }
+
+  quoted = offer else return false
+  quoted.price == game.cookies - sealed.cookies
+    and quoted.schedule == Schedule(sealed.palace)
+    and sealed.statutes.last() == Statute {
+      decree,
+      day: game.day(),
+      level: quoted.level,
+      price: quoted.price,
+      delay: quoted.delay,
+    }
+}
+
 pub fn Offer.is_half_price(self) -> Bool { @price < @decree.full_price(@level) }
 
 pub fn offer_for(game: Game, decree: Decree) -> Offer? {
+  claim (result is not none) == game.allows(decree)
+
   Offer(game, decree) catch _ { return none }
 }

@@ -4,7 +4,7 @@ must not panic
 
 import json { Json }
 import ./decrees { Decree }
-import ./game { Game }
+import ./game { Game, days_in_month }
 
 pub data SavedDecree { day: Int, decree: Decree }
 pub data Save { days_played: Int = 0, decrees: List<SavedDecree> = [] }
@@ -21,8 +21,15 @@ pub fn save(game: Game) -> Save {
 
 // A decree that the rules refuse is left out.
 pub fn Save.load(self) -> Game {
+  // No save, however it was made, hangs the page or plays an afternoon that it doesn't list.
+  claim terminates
+  claim result.diary.size <= max(0, @days_played)
+  claim result.is_over() or result.diary.size >= @days_played
+
   var game = Game()
   while not game.is_over() {
+    decreases days_in_month - game.diary.size
+
     for saved in @decrees {
       if saved.day == game.day() {
         game.enact(saved.decree) catch _ { continue }

@@ -62,6 +62,30 @@ fn latest_finish(spans: [Span], chores: [Chore]) -> Seconds {
   latest
 }
 
+// Longer chores and further waits never let a chore finish sooner.
+pub proof fn more_to_do_ends_no_sooner(
+  palace: Palace,
+  slower: Palace,
+  before: Schedule,
+  after: Schedule,
+  chore: Chore,
+) {
+  require before.fits(palace) and after.fits(slower)
+  require every other: Chore {
+    slower.duration(other) >= palace.duration(other)
+      and every need in palace.needs(other) { slower.needs(other).has(need) }
+  }
+
+  claim after.finish(chore) >= before.finish(chore)
+
+  decreases palace.network.rank(chore)
+
+  if palace.needs(chore).first_where(need => before.finish(need) == before.start(chore))
+      is some(need) {
+    more_to_do_ends_no_sooner(palace, slower, before, after, need)
+  }
+}
+
 // How long each chore could overrun without delaying the nap. That's zero on a longest chain.
 // time_to_spare.stet proves both of those things.
 pub fn Schedule.slacks(self, palace: Palace) -> List<Int> {
