@@ -4,10 +4,14 @@
 import json
 import test_tabs { open_tab }
 import ./books { Entry, Statute }
+import ./chores { Chore }
+import ./decrees { Decree }
 import ./game { Game }
 import ./helpers { read }
 import ./saving { Save, save }
+import ./time_to_spare { time_to_spare }
 
+const first_chores: Str = embed "golden/chores.txt"
 const won_month: Str = embed "golden/won_month.json"
 const won_month_story: Str = embed "golden/won_month.txt"
 const last_morning: Str = embed "golden/last_morning.json"
@@ -47,6 +51,32 @@ test "an old save loads as the month that was played, and is saved again in the 
   game = json.decode<Save>(text).load()
   expect story(game).join("\n") == expected.trim()
   expect json.encode(save(game)) == text.replace("\n", "").replace(" ", "")
+}
+
+// Two months don't lean on every chore or price, but somebody's month may.
+test "every save is replayed from the same chores" {
+  palace = Game().palace
+  lines = Chore.all.map(chore => {
+    job = palace.job(chore)
+    slack = time_to_spare(palace)[Int(chore)]
+    needs = palace.needs(chore).map(need => need.name).join(", ")
+    "{chore.name} ({chore.wing.name}): {job.work} min, crew of {job.crew}, {slack} s to spare, after [{needs}]"
+  })
+
+  expect lines.join("\n") == first_chores.trim()
+}
+
+// These are on the first day, whose grudge is against the bedroom.
+fn prices(decree: Decree, count: Int) -> List<Int> {
+  List.filled_by(count, level => Int(decree.price(level, 1)))
+}
+
+test "every save is replayed at the same prices" {
+  expect prices(:fuss(:wake_cow), 3) == [30, 60, 150]
+  expect prices(:fuss(:make_bed), 3) == [15, 30, 75]
+  expect prices(:office(:bedroom), 3) == [60, 120, 180]
+  expect prices(:red_tape(:make_bed, :light_lamp), 9)
+    == [80, 200, 360, 560, 800, 1080, 1400, 1760, 2160]
 }
 
 test "the page opens an old save on its last morning, with two decrees to repeal" with test_tabs {
