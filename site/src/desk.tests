@@ -1,5 +1,5 @@
 import test_tabs { css, open_tab }
-import ./helpers { read }
+import ./helpers { play_days, read }
 
 with test_tabs
 
@@ -59,4 +59,39 @@ test "pointing at a decree outlines the chores that it would move" {
   expect tab.attribute(css("#make_bed .outline"), "style") == "left: 58.75%; width: 12.5%;"
   tab.hover("Find Teddy")
   expect tab.count(css(".outline")) == 0
+}
+
+test "half a minute to spare is enough to keep a chore off the longest chain" {
+  tab = open_tab("/")
+  tab.click("Wash the sheets")
+  tab.click(css("#fuss"))
+  tab.click("Inspect the pillows")
+  expect read(tab, ".standing") == "30 s to spare" and tab.count(css(".standing.matters")) == 0
+  tab.click("Wash the sheets")
+  expect read(tab, ".standing.matters") == "On the longest chain"
+}
+
+test "each fuss adds more than the last, and a fourth is refused" {
+  tab = open_tab("/")
+  play_days(tab, 8)
+  tab.click("Taste the milk")
+  for minutes in [6, 10, 16] {
+    expect read(tab, "#fuss .effect") == "{minutes} min more work, which its servants share."
+    tab.click(css("#fuss"))
+  }
+
+  cookies = read(tab, "#cookies")
+  tab.press("f")
+  expect tab.is_visible("There's no room for another of those.")
+  expect read(tab, "#cookies") == cookies and tab.count(css("#taste_milk .seal")) == 3
+}
+
+test "a decree can be bought with the very last cookie" {
+  tab = open_tab("/")
+  play_days(tab, 2)
+  tab.click(css("#fuss"))
+  expect read(tab, "#cookies, #red-tape .price:not(.too-dear)") == "80 | 80"
+  tab.click(css("#red-tape"))
+  tab.click("Taste the milk")
+  expect read(tab, "#cookies, #red-tape .too-dear") == "0 | 200"
 }

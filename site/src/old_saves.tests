@@ -95,3 +95,35 @@ test "the page opens a month that was won at its ending" with test_tabs {
   tab.reload()
   expect read(tab, "#day, #cookies, .ending h2") == "18 of 30 | 301 | Supper is served!"
 }
+
+test "late in a month, the night's report is that night's" with test_tabs {
+  tab = open_tab("/")
+  tab.store(:local, "reign", last_morning.replace(`"days_played":29`, `"days_played":25`))
+  tab.click("Refuse to nap!")
+  tab.click("Skip ahead")
+  expect read(tab, ".report h2, .earned, .overnight")
+    == "Asleep at 2:51 | +111 cookies"
+      + " | By candlelight, Nanny moves a servant from “Dry the sheets” to “Muffle the bell”."
+      + " That saves her 1 min."
+  tab.click("Wake up")
+  expect read(tab, "#day, #nap") == "27 of 30 | 2:50"
+  tab.click("Refuse to nap!")
+  tab.click("Skip ahead")
+  expect read(tab, ".overnight")
+    == "Nanny paces all night, but finds no move that would save her a second."
+}
+
+test "a lost month ends with its latest nap, and its totals" with test_tabs {
+  tab = open_tab("/")
+  tab.store(:local, "reign", last_morning)
+  expect read(tab, ".forecast") == "This afternoon is the last. Nanny can do no more."
+
+  // Without today's decrees, the latest nap is the 25th day's. Nanny found no move on six nights.
+  tab.click("Repeal")
+  tab.click("Repeal")
+  tab.click("Refuse to nap!")
+  tab.click("Skip ahead")
+  expect read(tab, ".ending p")
+    == "The King napped every day, and never later than 2:57. | History will call him Otto the Well Rested."
+  expect read(tab, ".totals dd") == "2,296 | 18 | 23"
+}

@@ -66,3 +66,10 @@ test "tape that the King can't afford is put down, so that he can look at other 
   expect tab.is_visible("The jar is 30 cookies short.")
   expect tab.count(css(".tag, .wait.tape")) == 0
 }
+
+test "tape for a wait that's already there is refused, and costs nothing" {
+  tab = holding_tape("Taste the milk")
+  tab.click("Wake the cow")
+  expect tab.is_visible("It already has to wait for that.")
+  expect read(tab, "#cookies") == "81" and tab.count(css(".wait.tape")) == 0
+}
