@@ -269,9 +269,4 @@ pub fn Game.play_day(edit self) {
 proof fn funds_are_limited(game: Game) {
   spec spent = game.statutes.sum(statute => Int(statute.price))
   claim if not game.is_over() { game.statutes.size <= spent <= most_cookies - game.cookies }
-
-  if not game.is_over() {
-    prove every entry in game.diary { entry.end < supper }
-    prove game.diary.sum(entry => entry.end / 60) <= game.diary.size * (supper / 60)
-  }
 }

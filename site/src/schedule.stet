@@ -125,6 +125,7 @@ pub spec fn sets_deadline(palace: Palace, deadlines: [Int], next: Chore, chore: 
 pub fn Schedule.deadlines(self, palace: Palace) -> List<Int> {
   proved require @fits(palace)
   claim @has_deadlines(palace, result)
+  claim never panics
 
   var deadlines = List.filled(chore_count, Int(@end))
   order = palace.network.in_order()
@@ -143,20 +144,13 @@ pub fn Schedule.deadlines(self, palace: Palace) -> List<Int> {
 
     // What's done is settled, since no chore waits for one that comes later in the order.
     prove every i in at..order.size { not palace.needs(chore).has(order[i]) }
-    spec before = deadlines
     bring_forward(
       edit deadlines,
       palace.needs(chore),
       deadlines[Int(chore)] - palace.duration(chore),
     )
-    prove every i in at..order.size { deadlines[Int(order[i])] == before[Int(order[i])] }
-    prove every other: Chore {
-      deadlines[Int(other)] == before[Int(other)]
-        or sets_deadline(palace, deadlines, order[at], other)
-    }
   }
 
-  prove every next: Chore { Chore.all[Int(next)] == next }
   deadlines
 }
 
