@@ -26,31 +26,45 @@ It's written in Stet, whose pages are experimental. It has only been tried in Ch
 
 ## What's proved
 
-These hold for every call that returns. That the code never panics, as on an overflow, isn't proved.
-
 | Rule | In site/src |
 |-|-|
+| A month starts with the work, crews and prerequisites that chores.stet lists. A crew shares a chore's work evenly, and none of its paperwork. | palace.stet, game.stet |
 | No chore starts before its prerequisites finish. Each starts as soon as they have, and the nap begins as the last one ends. | schedule.stet |
 | The afternoon is exactly as long as its longest chain of chores. | longest_chain.stet |
-| Chores never wait in a circle. A new wait is refused as circular only if it really would close one. | network.stet |
-| Applying a decree never shortens a chore, moves a servant or lifts a wait. | decrees.stet |
-| Nanny's move shifts one servant and saves time, and no other move saves more. She finds none only if none would save any. | nanny.stet |
-| Each night but the last makes that move, and no other change to the palace. | game.stet |
-| An afternoon earns the whole minutes until its last chore ends. | game.stet |
-| The jar holds the first 50 cookies, plus all that was earned, less all that was spent, and is never in debt. A refused decree changes nothing. | game.stet |
+| A chore that overruns delays the nap by just what its time to spare can't make up. It has no time to spare just when it's on a longest chain. | time_to_spare.stet |
+| Chores never wait in a circle. | network.stet |
+| A decree is accepted just when the month isn't over, the jar can pay, and it isn't a fourth fuss or office, a circle or a wait that's already there. A refusal changes nothing and gives a true reason, with the real circle or the exact shortfall. | game.stet |
+| A fuss adds its work to its own chore, an office adds paperwork to its own wing, and red tape adds its one wait. Nothing else in the palace changes, and the nap never comes sooner. The statute book records the decree, its day, its price and its delay. | decrees.stet, game.stet |
+| A decree that's bought has the price, the schedule and the delay that were quoted for it. | offer.stet |
+| Repealing a decree puts back the whole game as it was. Today's decrees can be repealed, latest first. An earlier day's can't, and the diary is never rewritten. | game.stet |
+| Of the moves that are open to Nanny, hers saves the most time, and she finds none only if none would save any. Of equal moves, she takes the servant with the most time to spare. | nanny.stet |
+| Each night but the last makes that move, which shifts one servant and changes nothing else. The diary has the afternoon's length to the second, the move that was made and the time that it saved, all as they were forecast. | game.stet |
+| An afternoon earns the whole minutes until its last chore ends. The month is won on the first that lasts until supper, and otherwise ends on its last day. | game.stet |
+| The jar holds the first 50 cookies, plus all that was earned, less all that was spent, and is never in debt. | game.stet |
+| The palace is always the first day's, changed by the decrees in the statute book and the moves in the diary, and by nothing else. | books.stet, game.stet |
+| Loading any save comes to an end, in a game that keeps all of these rules. | saving.stet |
+
+The rules' code is also proved never to panic or overflow, so no claim has to assume that a call returns. The proofs do assume that memory doesn't run out.
+
+They stop at the rules' files. They take the tables of chores, prices and fusses as given, and they say nothing of what the page passes to a rule, or draws from its answer.
+
+## What's checked as it runs
+
+- That the page never plays a day after the month is over.
+- The views' own indexes and arithmetic. A slip there would blank that part of the page.
 
 ## What's only tested
 
-- How long a crew takes over a chore, what each decree costs and adds, and that one is accepted when it should be.
-- Each chore's time to spare, and so which chores are drawn in gold.
-- Which moves are open to Nanny, how she breaks a tie, and the saving that she reports.
-- Repealing, winning and losing, and saving, including damaged saves and two tabs at once.
+- The numbers: each chore's work, crew and prerequisites, what each decree costs and how many minutes it adds, which wing is half price, the 30 days and the hour of supper.
+- Which moves are open to Nanny: any that leaves both crews with one to four servants.
+- That a game loads as it was saved, for short and long months, and what becomes of a damaged save or of two tabs at once.
+- That old saves still load as they were played. site/src/golden has two long months, with every price, afternoon and move in them, and the chores that they start from. A save is replayed through the rules, so if old_saves.tests fails, the change would alter a month that a player has saved.
 - The balance. A simple bargain hunter wins with a week or more to spare. It loses without red tape, and so do three random players.
-- All that the page shows and does. Page tests read back its figures and drawings, and win a whole month by clicking. The artwork was checked only by eye.
+- All that the page shows and does, such as drawing in gold the chores that have no time to spare. Page tests read back its figures and drawings, and win a whole month by clicking. The artwork was checked only by eye.
 
 ## The code
 
-The rules are the files in the table, with chores.stet, palace.stet, offer.stet and saving.stet, and have no vars or views. reign.stet holds the game and its clock, drafting.stet holds what's on the King's desk, and the views begin at app.stet.
+The rules are the files in the table, with chores.stet, and have no vars or views. reign.stet holds the game and its clock, drafting.stet holds what's on the King's desk, and the views begin at app.stet.
 
 The page uses Stet's look, icons, dialogs, tabs, toasts, tooltips and shortcuts. It leaves out these parts:
 
