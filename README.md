@@ -44,7 +44,7 @@ It's written in Stet, whose pages are experimental. It has only been tried in Ch
 | The palace is always the first day's, changed by the decrees in the statute book and the moves in the diary, and by nothing else. | books.stet, game.stet |
 | Loading any save comes to an end, in a game that keeps all of these rules. | saving.stet |
 
-The rules' code is also proved never to panic or overflow, so no claim has to assume that a call returns. The proofs do assume that memory doesn't run out.
+The rules' code is also proved never to panic or overflow. The proofs assume that memory and time don't run out.
 
 They stop at the rules' files. They take the tables of chores, prices and fusses as given, and they say nothing of what the page passes to a rule, or draws from its answer.
 

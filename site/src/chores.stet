@@ -1,4 +1,5 @@
 // The palace's chores, as they stand on the first afternoon.
+must not panic
 
 pub const chore_count = 32
 pub const wing_count = 6
