@@ -1,4 +1,4 @@
-import test_tabs { BrowserTab, css, open_tab }
+import test_tabs { BrowserTab, becomes_true, css, open_tab }
 import ./balance { winning_game }
 import ./decrees { Decree }
 import ./helpers { play_days, read }
@@ -59,6 +59,18 @@ test "a month of naps ends on the thirtieth day" {
     "The King napped every day, and never later than 1:31.",
     "History will call him Otto the Well Rested.",
   ]
+}
+
+test "a press that was meant for Skip ahead doesn't erase the month that ended under it" {
+  tab = open_tab("/")
+  tab.set_frame_rate(4)
+  tab.store(:local, "reign", `{"days_played":29}`)
+  tab.click("Refuse to nap!")
+  tab.focus("Skip ahead")
+  expect becomes_true(10s, () => tab.is_visible("Begin a new month"))
+  if each(true, false) { tab.click(css("#advance")) } else { tab.press("enter") }
+  tab.reload()
+  expect read(tab, "#day, .ending h2") == "30 of 30 | Nanny wins the month"
 }
 
 test "the record is the earliest of all the wins" {
