@@ -12,6 +12,9 @@ import ./sidebar { Sidebar }
 import ./status_bar { StatusBar }
 import ./timeline { Timeline }
 
+// A month is only given up when the player has been asked, and has said yes.
+claim before reign.start_over() { dialog.confirm returned true }
+
 view Page() {
   <div class="page light" on.keydown={help.press(event)}>
     <Scene/>
