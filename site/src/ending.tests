@@ -35,6 +35,7 @@ test "a whole month can be won by clicking, and the record outlasts it" {
   expect tab.attribute(css(".king"), "data-mood") == "feasting"
 
   tab.click("Begin a new month")
+  tab.click("Start afresh")
   tab.reload()
   expect read(tab, "#day, #cookies, #nap") == "1 of 30 | 50 | 1:31"
   lose(tab)
@@ -70,6 +71,15 @@ test "a press that was meant for Skip ahead doesn't erase the month that ended u
   expect becomes_true(10s, () => tab.is_visible("Begin a new month"))
   if each(true, false) { tab.click(css("#advance")) } else { tab.press("enter") }
   tab.reload()
+  expect read(tab, "#day, .ending h2") == "30 of 30 | Nanny wins the month"
+}
+
+test "a finished month is kept if the player thinks again, or presses Enter twice" {
+  tab = open_tab("/")
+  tab.store(:local, "reign", `{"days_played":30}`)
+  tab.press_in("Begin a new month", "enter")
+  expect tab.is_visible("Start a new month?")
+  if each(true, false) { tab.click("Cancel") } else { tab.press("enter") }
   expect read(tab, "#day, .ending h2") == "30 of 30 | Nanny wins the month"
 }
 

@@ -5,6 +5,7 @@ import widgets/shortcuts { Command }
 import ./chores { chore_count, largest_crew }
 import ./drafting
 import ./game { days_in_month, supper }
+import ./new_month
 import ./reign
 import ./words { clock_face }
 
@@ -13,7 +14,7 @@ type Shortcut = fuss | office | red_tape | put_down | repeal | help
 var is_open = false
 var listener = shortcuts.Listener()
 
-const commands: List<Command<Shortcut>> = [
+live commands: List<Command<Shortcut>> = [
   Command { id: :fuss, label: "Decree a fuss", keys: "f" },
   Command { id: :office, label: "Found an office", keys: "o" },
   Command { id: :red_tape, label: "Pick up the red tape", keys: "t" },
@@ -25,7 +26,7 @@ const commands: List<Command<Shortcut>> = [
 pub fn press(key: KeyEvent) {
   // A key that's held down would otherwise empty the jar.
   if key.repeat { return }
-  shortcut = @listener.press(key, commands) else return
+  shortcut = @listener.press(key, @commands) else return
   match shortcut {
     :help => @is_open = true
     _ if reign.phase != :morning => {}
@@ -37,27 +38,12 @@ pub fn press(key: KeyEvent) {
   }
 }
 
-action start_over() {
-  skip if running
-
-  detail = "This month's decrees and cookies will be lost."
-  if await dialog.confirm(
-    "Start a new month?",
-    detail: detail,
-    accept: "Abdicate",
-    is_destructive: true,
-  ) {
-    drafting.put_down()
-    reign.start_over()
-  }
-}
-
 pub view Help() {
   <div class="corner">
     <button class="small" aria-label="How to play" on.click={@is_open = true}>
       <Icon name={icons.scroll_text}/><span class="wide-only">"How to play"</span>
     </button>
-    <button class="small" aria-label="Start over" data-tip="Start over" on.click={start_over()}>
+    <button class="small" aria-label="Start over" data-tip="Start over" on.click={new_month.ask()}>
       <Icon name={icons.rotate_ccw}/>
     </button>
   </div>
@@ -65,7 +51,7 @@ pub view Help() {
     <dialog.Dialog aria-label="How to play" on.close={@is_open = false}>
       <h2 tabindex="-1" autofocus>"How to stay up"</h2>
       <Rules/>
-      <details><summary>"Keys"</summary><shortcuts.Sheet commands={commands}/></details>
+      <details><summary>"Keys"</summary><shortcuts.Sheet commands={@commands}/></details>
       <button class="primary" on.click={@is_open = false}>"We understand"</button>
     </dialog.Dialog>
   }

@@ -1,6 +1,7 @@
 // The day, the cookie jar and the hour of the nap.
 import icons { Icon }
 import ./game { days_in_month, supper }
+import ./new_month
 import ./reign
 import ./words { clock_face }
 
@@ -54,6 +55,6 @@ fn advance(click: PointerEvent) {
       reign.begin_afternoon()
       Window.scroll_to("palace")
     }
-    :ended => reign.start_over()
+    :ended => new_month.ask()
   }
 }
