@@ -73,6 +73,14 @@ test "two tabs play one game, whatever the other was in the middle of" with test
   }
 }
 
+test "a tab that missed another's days doesn't save its own first day over them" with test_tabs {
+  tab = open_tab("/")
+  tab.store(:local, "reign", `{"days_played":20}`, is_heard: false)
+  tab.click(css("#fuss"))
+  tab.reload()
+  expect read(tab, "#day") == "21 of 30"
+}
+
 test "a save that can't be read starts a new month" with test_tabs {
   tab = open_tab("/")
   play_days(tab, 1)
