@@ -81,6 +81,41 @@ test "a tab that missed another's days doesn't save its own first day over them"
   expect read(tab, "#day") == "21 of 30"
 }
 
+const own_month = `{"days_played":4,"decrees":[{"day":5,"decree":{"fuss":"make_bed"}}]}`
+
+test "whatever a tab does to a month that has changed unheard, it takes up the saved one"
+    with test_tabs {
+  // The other tab has played on, repealed the decree, or started over.
+  (newer, figures) = each(
+    (`{"days_played":5,"decrees":[]}`, "6 of 30 | 186"),
+    (`{"days_played":4,"decrees":[]}`, "5 of 30 | 161"),
+    (`{"days_played":0,"decrees":[]}`, "1 of 30 | 50"),
+  )
+
+  presses: List<Text> = each(
+    [css("#fuss")],
+    [css("#office")],
+    [css("#red-tape"), "Taste the milk"],
+    ["Repeal"],
+    ["Refuse to nap!"],
+    ["Start over", "Abdicate"],
+  )
+
+  tab = open_tab("/")
+  tab.store(:local, "reign", own_month)
+  tab.store(:local, "reign", newer, is_heard: false)
+  for target in presses { tab.click(target) }
+  expect tab.stored(:local, "reign") == newer
+  expect read(tab, "#day, #cookies, #advance") == "{figures} | Refuse to nap!"
+  expect tab.is_visible("The month had moved on in another tab, so that wasn't done.")
+
+  // From there it plays and saves as usual.
+  tab.click("Inspect the pillows")
+  tab.click(css("#fuss"))
+  tab.reload()
+  expect tab.count(css("#inspect_pillows .seal")) == 1
+}
+
 test "a save that can't be read starts a new month" with test_tabs {
   tab = open_tab("/")
   play_days(tab, 1)
