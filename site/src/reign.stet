@@ -1,5 +1,6 @@
 // The game that's being played, and how far through the day the page has got.
 import storage
+import widgets/toasts
 import ./decrees { Decree }
 import ./game { Game, Refusal }
 import ./saving { Save, Wins, save }
@@ -50,9 +51,8 @@ pub fn begin_afternoon() {
   if @phase != :morning { return }
   @replayed = @latest
   @latest.play_day()
-  keep()
   day = @latest.day()
-  if @latest.is_won() { @wins.change(it => it.days.push(day)) }
+  if keep() and @latest.is_won() { @wins.change(it => it.days.push(day)) }
 }
 
 pub fn end_afternoon() {
@@ -74,7 +74,25 @@ pub fn start_over() {
   keep()
 }
 
-fn keep() { @saved.set(save(@latest)) }
+// Saves the game, unless another tab has saved since this one last heard. Then it's this tab's
+// change that gives way, and the result is false.
+fn keep() -> ignorable Bool {
+  known = copy @saved.value
+  next = save(@latest)
+  is_cleared = Storage.get(:local, "reign") is none
+  is_kept = @saved.change(it => {
+    may_replace = it == known or is_cleared
+    if may_replace { it = next }
+    may_replace
+  })
+
+  if not is_kept {
+    follow_other_tab()
+    toasts.show("The month had moved on in another tab, so that wasn't done.")
+  }
+
+  is_kept
+}
 
 fn follow_other_tab() {
   end_replay()

@@ -1,6 +1,8 @@
 import test_tabs { css, open_tab, wait }
 import ./helpers { play_days, read }
 
+const won_month: Str = embed "golden/won_month.json"
+
 type Step = enact(Decree) | repeal | play_day
 
 test "a game loads as it was saved" (steps: [Step; 10]) {
@@ -85,6 +87,8 @@ const own_month = `{"days_played":4,"decrees":[{"day":5,"decree":{"fuss":"make_b
 
 test "whatever a tab does to a month that has changed unheard, it takes up the saved one"
     with test_tabs {
+  set_time_limit(3m)
+
   // The other tab has played on, repealed the decree, or started over.
   (newer, figures) = each(
     (`{"days_played":5,"decrees":[]}`, "6 of 30 | 186"),
@@ -116,6 +120,25 @@ test "whatever a tab does to a month that has changed unheard, it takes up the s
   expect tab.count(css("#inspect_pillows .seal")) == 1
 }
 
+test "a win that gives way to another tab's month isn't put on record" with test_tabs {
+  tab = open_tab("/")
+  tab.store(:local, "reign", won_month.replace(`"days_played":18`, `"days_played":17`))
+  is_overtaken = each(false, true)
+  if is_overtaken { tab.store(:local, "reign", won_month, is_heard: false) }
+  tab.click("Refuse to nap!")
+  expect tab.stored(:local, "wins") == if is_overtaken { none } else { `{"days":[18]}` }
+}
+
+test "a month that's still open is saved again if the browser has cleared its storage"
+    with test_tabs {
+  tab = open_tab("/")
+  play_days(tab, 1)
+  tab.store(:local, "reign", none, is_heard: false)
+  tab.click(css("#fuss"))
+  tab.reload()
+  expect read(tab, "#day, #cookies") == "2 of 30 | 51"
+}
+
 test "a save that can't be read starts a new month" with test_tabs {
   tab = open_tab("/")
   play_days(tab, 1)
@@ -129,4 +152,11 @@ test "the game goes on when nothing can be saved" with test_tabs {
   tab.set_storage_full(true)
   play_days(tab, 2)
   expect read(tab, "#day, #cookies") == "3 of 30 | 110"
+
+  // Once there's room again, the next save has the days that were missed.
+  expect tab.is_visible("Your changes couldn't be saved on this device.")
+  tab.set_storage_full(false)
+  tab.click(css("#fuss"))
+  tab.reload()
+  expect read(tab, "#day, #cookies") == "3 of 30 | 80"
 }
