@@ -147,6 +147,20 @@ test "a save that can't be read starts a new month" with test_tabs {
   expect read(tab, "#day, #cookies") == "1 of 30 | 50"
 }
 
+test "a won month that no longer adds up isn't passed off as the one that was saved"
+    with test_tabs {
+  // The second day's decrees can't be paid for on the first.
+  altered = won_month.replace(`"day":2,`, `"day":1,`).replace(`"day":3,`, `"day":1,`)
+  tab = open_tab("/")
+  tab.store(:local, "reign", altered)
+  tab.reload()
+  expect read(tab, "#day") == "19 of 30" and tab.count(css(".damaged")) == 1
+
+  // There's nothing to repeal, so this mustn't replace the save.
+  tab.press("ctrl+z")
+  expect tab.stored(:local, "reign") == altered
+}
+
 test "the game goes on when nothing can be saved" with test_tabs {
   tab = open_tab("/")
   tab.set_storage_full(true)
