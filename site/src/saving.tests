@@ -161,6 +161,44 @@ test "a won month that no longer adds up isn't passed off as the one that was sa
   expect tab.stored(:local, "reign") == altered
 }
 
+const early_month = Save {
+  days_played: 2,
+  decrees: [
+    SavedDecree { day: 1, decree: :fuss(:make_bed) },
+    SavedDecree { day: 3, decree: :office(:kitchen) },
+  ],
+}
+
+test "the page has every decree of a save, or else says that it's damaged" (day: u8, decree: Decree)
+    with test_tabs {
+  set_time_limit(3m)
+  added = SavedDecree { day: day % 5, decree }
+  decrees = (early_month.decrees + [added]).sorted_by(saved => saved.day)
+  tab = open_tab("/")
+  tab.store(:local, "reign", json.encode(Save { ..early_month, decrees }))
+  tab.click("Statute book")
+  is_whole = tab.count(css(".statutes li")) == decrees.size
+  expect tab.count(css(".damaged")) == if is_whole { 0 } else { 1 }
+}
+
+test "a damaged save is reported, and left as it is until the King plays on" with test_tabs {
+  whole = json.encode(early_month)
+  text = each(
+    whole.first_bytes(40),
+    whole.replace("make_bed", "make_tea"),
+    whole.replace(`"days_played":2`, `"days_played":1`),
+    `{"days_played":-1}`,
+  )
+
+  tab = open_tab("/")
+  tab.store(:local, "reign", text)
+  tab.reload()
+  tab.press("ctrl+z")
+  expect tab.count(css(".damaged")) == 1 and tab.stored(:local, "reign") == text
+  play_days(tab, 1)
+  expect tab.count(css(".damaged")) == 0
+}
+
 test "the game goes on when nothing can be saved" with test_tabs {
   tab = open_tab("/")
   tab.set_storage_full(true)
