@@ -40,6 +40,7 @@ h1, h2 { font-family: var(--font-heading); font-variant-numeric: lining-nums; le
 
 .advice { grid-column: 1 / -1; max-width: none; margin: 0; font: italic 1.02rem/1.3 var(--font-heading) }
 .advice b { color: var(--royal); font-style: normal }
+.damaged { grid-column: 1 / -1; max-width: none; margin: 0; padding: 0.4rem 0.75rem; border-radius: 8px; background: var(--tape); color: white }
 .paper { background: var(--paper); border: 1px solid var(--rule); border-radius: 12px }
 
 .page dialog { width: 34rem; border: 4px double #d9c391; background: var(--paper); color: var(--ink) }

@@ -21,6 +21,12 @@ view Page() {
     <Help/>
     <StatusBar/>
     <main class="board">
+      if reign.is_save_damaged {
+        <p class="damaged" role="alert">
+          "The saved month is damaged, or is from another version of the game, so some or all of it "
+          "is missing here. Playing on will replace it."
+        </p>
+      }
       <p class="advice"><b>"The Chancellor: "</b> "“{advice(reign.game)}”"</p>
       <Timeline/>
       <Sidebar/>

@@ -30,6 +30,9 @@ pub live last_move = @diary.last()?.move
 pub live earliest_win = @wins.value.days.min()
 pub live can_repeal = @latest.can_repeal()
 
+// Loading leaves out whatever it can't read or the rules refuse.
+pub live is_save_damaged = @saved.is_unreadable or @saved.value != save(@latest)
+
 pub live phase: Phase = if @replayed is not none {
   if @is_night { :night } else { :afternoon }
 } else {
@@ -43,6 +46,7 @@ pub fn enact(decree: Decree) fails Refusal {
 }
 
 pub fn repeal() {
+  if not @can_repeal { return }
   @latest.repeal()
   keep()
 }

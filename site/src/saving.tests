@@ -169,10 +169,17 @@ const early_month = Save {
   ],
 }
 
-test "the page has every decree of a save, or else says that it's damaged" (day: u8, decree: Decree)
-    with test_tabs {
+test "the page has every decree of a save, or else says that it's damaged" with test_tabs {
   set_time_limit(3m)
-  added = SavedDecree { day: day % 5, decree }
+  decree: Decree = each(
+    :fuss(:inspect_pillows),
+    :fuss(:make_bed),
+    :office(:garden),
+    :red_tape(:wake_cow, :make_bed),
+    :red_tape(:wake_cow, :milk_cow),
+  )
+
+  added = SavedDecree { day: each(0..5), decree }
   decrees = (early_month.decrees + [added]).sorted_by(saved => saved.day)
   tab = open_tab("/")
   tab.store(:local, "reign", json.encode(Save { ..early_month, decrees }))
@@ -195,8 +202,24 @@ test "a damaged save is reported, and left as it is until the King plays on" wit
   tab.reload()
   tab.press("ctrl+z")
   expect tab.count(css(".damaged")) == 1 and tab.stored(:local, "reign") == text
-  play_days(tab, 1)
+  presses: List<Text> = each(["Refuse to nap!"], ["Start over", "Abdicate", css("#fuss")])
+  for target in presses { tab.click(target) }
   expect tab.count(css(".damaged")) == 0
+}
+
+test "a sound save is never called damaged, in either tab, saved or not" with test_tabs {
+  first = open_tab("/")
+  second = open_tab("/")
+  first.set_storage_full(each(false, true))
+  always(
+    () => first.count(css(".damaged")) + second.count(css(".damaged")) == 0,
+    () => {
+      first.click(css("#fuss"))
+      play_days(first, 1)
+      second.click(css("#fuss"))
+      second.click("Repeal")
+    },
+  )
 }
 
 test "the game goes on when nothing can be saved" with test_tabs {
