@@ -61,6 +61,13 @@ test "pointing at a decree outlines the chores that it would move" {
   expect tab.count(css(".outline")) == 0
 }
 
+test "the outline is of the card as it now reads, when another chore is picked by keyboard" {
+  tab = open_tab("/")
+  tab.hover(css("#fuss"))
+  tab.press_in("Wake the cow", "enter")
+  expect tab.count(css("[data-wing=bedroom] .outline")) == 0
+}
+
 test "half a minute to spare is enough to keep a chore off the longest chain" {
   tab = open_tab("/")
   tab.click("Wash the sheets")

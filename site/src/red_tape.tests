@@ -59,6 +59,14 @@ test "the tape is put down by Cancel, by its card, by another decree and by the 
   expect tab.count(css(".tag, .prompt, .wait.tape")) == 0
 }
 
+test "the outline of a wait goes when the tape is put down, or the focus leaves the chore" {
+  tab = holding_tape("Inspect the pillows")
+  tab.focus("Taste the milk")
+  expect tab.count(css(".outline")) == 4
+  if each(true, false) { tab.press("t") } else { tab.focus("Cancel") }
+  expect tab.count(css(".outline")) == 0
+}
+
 test "tape that the King can't afford is put down, so that he can look at other chores" {
   tab = open_tab("/")
   tab.click(css("#red-tape"))
