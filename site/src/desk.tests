@@ -68,6 +68,20 @@ test "the outline is of the card as it now reads, when another chore is picked b
   expect tab.count(css("[data-wing=bedroom] .outline")) == 0
 }
 
+test "no key leaves a stale outline, wherever the pointer rests" {
+  set_time_limit(3m)
+  tab = open_tab("/")
+  resting_on = each(css("#fuss"), css("#office"), "Taste the milk")
+  if resting_on == "Taste the milk" { tab.press("t") }
+  tab.hover(resting_on)
+  expect tab.count(css(".outline")) > 0
+
+  // The claim in drafting.stet is tested after each of these.
+  (target, key) = each(("Wake the cow", "enter"), ("Today", "right"), ("Today", "t"))
+  tab.press_in(target, key)
+  tab.press("t")
+}
+
 test "half a minute to spare is enough to keep a chore off the longest chain" {
   tab = open_tab("/")
   tab.click("Wash the sheets")

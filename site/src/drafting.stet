@@ -22,6 +22,15 @@ var weighed: Decree? = none
 // The timeline shows this in outline.
 pub live preview = if @weighed is some(decree) { offer_for(reign.game, decree) } else { none }
 
+// What's outlined is always a decree that the desk is offering for the selected chore.
+tested claim if @preview is some(offer) {
+  match offer.decree {
+    :fuss(chore) => @leaf == :today and chore == @selected
+    :office(wing) => @leaf == :today and wing == @selected.wing
+    :red_tape(chore, _) => @is_holding_tape and chore == @selected
+  }
+}
+
 task clear_desk {
   restart on reign.phase
 
