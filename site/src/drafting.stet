@@ -38,7 +38,10 @@ task clear_desk {
   @leaf = :today
 }
 
-pub fn turn_to(next: Leaf) { @leaf = next }
+pub fn turn_to(next: Leaf) {
+  @leaf = next
+  @weighed = none
+}
 
 pub fn weigh(decree: Decree?) { @weighed = decree }
 
@@ -47,7 +50,7 @@ pub fn point_at(chore: Chore) {
 }
 
 pub fn pick(chore: Chore) {
-  @leaf = :today
+  turn_to(:today)
   if not @is_holding_tape {
     @selected = chore
   } else if chore == @selected {
@@ -57,7 +60,9 @@ pub fn pick(chore: Chore) {
   }
 }
 
-pub fn toggle_tape() { @is_holding_tape = not @is_holding_tape }
+pub fn toggle_tape() {
+  if @is_holding_tape { put_down() } else { @is_holding_tape = true }
+}
 
 pub fn put_down() {
   @weighed = none

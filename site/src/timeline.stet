@@ -56,6 +56,7 @@ view ChoreRow(chore: Chore) {
     on.pointerenter={drafting.point_at(chore)}
     on.pointerleave={drafting.weigh(none)}
     on.focus={drafting.point_at(chore)}
+    on.blur={drafting.weigh(none)}
   >
     <span class="name">{chore.title}</span>
     <span class="crew">
