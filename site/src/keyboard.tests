@@ -3,6 +3,9 @@ import ./helpers { play_days }
 
 with test_tabs
 
+const won_month: Str = embed "golden/won_month.json"
+const last_morning: Str = embed "golden/last_morning.json"
+
 test "the hour of each day's nap can be read from the chart by keyboard" {
   tab = open_tab("/")
   play_days(tab, 2)
@@ -16,4 +19,26 @@ test "the hour of each day's nap can be read from the chart by keyboard" {
     wait(1s)
     expect tab.texts(role(:tooltip)) == [hour]
   }
+}
+
+test "Tab reaches every tooltip, on each of the King's papers and at the ending" {
+  set_time_limit(3m)
+  tab = open_tab("/")
+  (month, leaf) = each(
+    (last_morning, "Today"),
+    (last_morning, "Statute book"),
+    (last_morning, "The month"),
+    (won_month, "Today"),
+  )
+
+  tab.store(:local, "reign", month)
+  tab.click(leaf)
+  tab.focus("How to play")
+  var reached = Set<Text>()
+  for _ in 0..80 {
+    tab.press("tab")
+    if tab.count(css("[data-tip]:focus")) == 1 { reached.add(tab.name_of(css(":focus"))) }
+  }
+
+  expect reached.size == tab.count(css("[data-tip]"))
 }
