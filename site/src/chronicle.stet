@@ -15,7 +15,7 @@ pub view MonthChart() {
 
   fn height(seconds: Int) -> Int { seconds * 130 / @top }
 
-  <svg class="month" viewBox="0 0 335 156" role="img" aria-label="The hour of each day's nap">
+  <svg class="month" viewBox="0 0 335 156" role="group" aria-label="The hour of each day's nap">
     for time in 0..=supper by hour {
       <path
         class="hour"
@@ -28,6 +28,7 @@ pub view MonthChart() {
       <text x={axis_x + day * column_width - column_width / 2} y={base_y + 13}>"{day}"</text>
     }
     for i, entry in reign.diary key i {
+      label = "Day {i + 1}: {clock_face(entry.end)}"
       <rect
         class.won={entry.end >= supper}
         x={axis_x + i * column_width + 1}
@@ -35,7 +36,10 @@ pub view MonthChart() {
         width={column_width - 2}
         height={height(entry.end)}
         rx="2"
-        data-tip="Day {i + 1}: {clock_face(entry.end)}"
+        tabindex="0"
+        role="img"
+        aria-label={label}
+        data-tip={label}
       />
     }
   </svg>
