@@ -1,4 +1,4 @@
-import test_tabs { css, open_tab, role, wait }
+import test_tabs { BrowserTab, css, open_tab, role, wait }
 import ./helpers { play_days }
 
 with test_tabs
@@ -41,4 +41,28 @@ test "Tab reaches every tooltip, on each of the King's papers and at the ending"
   }
 
   expect reached.size == tab.count(css("[data-tip]"))
+}
+
+// Tabs down the timeline and back, and names the rows that had the focus while they were covered.
+fn hidden_rows(tab: BrowserTab) -> List<Text> {
+  var hidden = List<Text>()
+  tab.focus("Hush the peacocks")
+  for key in List.filled(12, "tab") + List.filled(12, "shift+tab") {
+    tab.press(key)
+    row = tab.bounding_box(css(":focus"))
+    if tab.bounding_boxes(css("aside, .status-bar")).any(cover => cover.overlaps(row)) {
+      hidden.push(tab.name_of(css(":focus")))
+    }
+  }
+
+  hidden
+}
+
+test "in a narrow window, the statute book doesn't cover the chore that has the focus" {
+  set_time_limit(2m)
+  tab = open_tab("/")
+  tab.resize(360, 640)
+  tab.store(:local, "reign", last_morning)
+  tab.click("Statute book")
+  expect hidden_rows(tab) == []
 }
