@@ -47,7 +47,7 @@ test "Tab reaches every tooltip, on each of the King's papers and at the ending"
 fn hidden_rows(tab: BrowserTab) -> List<Text> {
   var hidden = List<Text>()
   tab.focus("Hush the peacocks")
-  for key in List.filled(12, "tab") + List.filled(12, "shift+tab") {
+  for key in List.filled(20, "tab") + List.filled(20, "shift+tab") {
     tab.press(key)
     row = tab.bounding_box(css(":focus"))
     if tab.bounding_boxes(css("aside, .status-bar")).any(cover => cover.overlaps(row)) {
@@ -58,11 +58,14 @@ fn hidden_rows(tab: BrowserTab) -> List<Text> {
   hidden
 }
 
-test "in a narrow window, the statute book doesn't cover the chore that has the focus" {
-  set_time_limit(2m)
+test "in a narrow window, none of the King's papers covers the chore that has the focus" {
+  set_time_limit(3m)
   tab = open_tab("/")
-  tab.resize(360, 640)
+  (width, height) = each((360, 640), (800, 900), (740, 360))
+  tab.resize(width, height)
   tab.store(:local, "reign", last_morning)
-  tab.click("Statute book")
-  expect hidden_rows(tab) == []
+  for leaf in ["Today", "Statute book", "The month"] {
+    tab.click(leaf)
+    expect (leaf, hidden_rows(tab)) == (leaf, [])
+  }
 }
