@@ -13,6 +13,9 @@
   --dark-gold: #8a5a00;
   --tape: #c62f3e;
   --royal: #5b3a8e;
+
+  /* The most of a narrow window that the King's papers may cover. */
+  --floating-height: 58dvh;
 }
 
 /* A row that gets the focus is scrolled clear of the bars that stick to the window. */
@@ -51,7 +54,7 @@ h1, h2 { font-family: var(--font-heading); font-variant-numeric: lining-nums; le
 
 @media (width < 60rem) {
   .toasts { --toasts-inset: 7rem 1rem auto auto }
-  html { scroll-padding-block: 7rem 17rem }
+  html { scroll-padding-block: 8rem calc(var(--floating-height) + 2rem) }
   .board { display: flex; flex-direction: column; align-items: stretch; padding-inline: 0.4rem }
   .advice { padding-inline: 0.4rem; font-size: 0.9rem }
 }

@@ -7,7 +7,7 @@ aside :global([role="tabpanel"]) { margin: 0; padding: 0.6rem 0 0 }
     top: auto;
     bottom: 0;
     z-index: 2;
-    max-height: 58dvh;
+    max-height: var(--floating-height);
     padding-inline: 0.5rem;
     overflow: auto;
     box-shadow: 0 -4px 16px #3a2a4d33;
