@@ -1,13 +1,18 @@
 // Each night, Nanny moves the one servant whose move saves the most time.
 must not panic
 
-import ./chores { Chore, largest_crew }
+import ./chores { Chore, Crew, largest_crew }
 import ./palace { Job, Palace, Seconds }
 import ./schedule { Schedule }
 
 pub data Reassignment { from: Chore, to: Chore }
 
 pub fn is_possible(palace: Palace, move: Reassignment) -> Bool {
+  // Every move that leaves both chores with a proper crew is open to her.
+  spec left = Crew.of(palace.job(move.from).crew - 1)
+  spec joined = Crew.of(palace.job(move.to).crew + 1)
+  claim if move.from != move.to and left is not none and joined is not none { result }
+
   move.from != move.to
     and palace.job(move.from).crew > 1
     and palace.job(move.to).crew < largest_crew

@@ -23,7 +23,7 @@ spec fn is_on_time(palace: Palace, spans: [Span], chore: Chore) -> Bool {
   require spans.size == chore_count
 
   span = spans[Int(chore)]
-  span.finish == span.start + palace.duration(chore)
+  span.finish == span.start + palace.job(chore).duration()
     and (every need in palace.needs(chore) { spans[Int(need)].finish <= span.start })
     and (span.start == 0
       or any need in palace.needs(chore) { spans[Int(need)].finish == span.start })
