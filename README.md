@@ -16,6 +16,12 @@ It's written in Stet, whose pages are experimental. It has only been tried in Ch
     stet prove --thorough
     stet test --thorough --scripts
 
+## Questions for the owner
+
+- **Should a month outlast a crash of the browser?** It's kept in local storage, so a browser that's killed can lose its last minute of play. Stet's `:unsent` area would keep it, but saves would have to move there, and an older build wouldn't find them.
+- **Should a save keep the rules that it was played by?** It has no version, and is replayed through today's rules. If a change makes one of its decrees fail, the page says so. Any other change to a price or a chore would alter a saved month without a word, and only old_saves.tests stands in the way.
+- **Should Nanny's crews be limited to four?** The brief gives her the move that saves the most, with no limit. Here she can't add a fifth servant even when that would save the most.
+
 ## Where the brief was silent
 
 - Each chore has its own crew of one to four servants, so chores never compete for a servant during an afternoon. A reassignment moves one servant from one crew to another.
@@ -23,6 +29,9 @@ It's written in Stet, whose pages are experimental. It has only been tried in Ch
 - Chores are timed to the second, and the part of a minute at the end earns nothing.
 - The game is won on the first afternoon whose chores end at 6:00 or later.
 - A chore can have three fusses, and a wing three offices. Red tape is refused if the chore already waits for the other, even indirectly, since it could never do anything.
+- The page asks before it erases a month, even a finished one.
+- All tabs play one month. A tab that finds it has missed another's save takes that up in place of its own last move, and says so.
+- A damaged save loads as far as it can, under a notice. It's replaced only when the King plays on.
 
 ## What's proved
 
@@ -37,16 +46,17 @@ It's written in Stet, whose pages are experimental. It has only been tried in Ch
 | A fuss adds its work to its own chore, an office adds paperwork to its own wing, and red tape adds its one wait. Nothing else in the palace changes, and the nap never comes sooner. The statute book records the decree, its day, its price and its delay. | decrees.stet, game.stet |
 | A decree that's bought has the price, the schedule and the delay that were quoted for it. | offer.stet |
 | Repealing a decree puts back the whole game as it was. Today's decrees can be repealed, latest first. An earlier day's can't, and the diary is never rewritten. | game.stet |
-| Of the moves that are open to Nanny, hers saves the most time, and she finds none only if none would save any. Of equal moves, she takes the servant with the most time to spare. | nanny.stet |
+| Nanny may make any move that leaves both crews with one to four servants. Of those, hers saves the most time, and she finds none only if none would save any. Of equal moves, she takes the servant with the most time to spare. | nanny.stet |
 | Each night but the last makes that move, which shifts one servant and changes nothing else. The diary has the afternoon's length to the second, the move that was made and the time that it saved, all as they were forecast. | game.stet |
 | An afternoon earns the whole minutes until its last chore ends. The month is won on the first that lasts until supper, and otherwise ends on its last day. | game.stet |
 | The jar holds the first 50 cookies, plus all that was earned, less all that was spent, and is never in debt. | game.stet |
 | The palace is always the first day's, changed by the decrees in the statute book and the moves in the diary, and by nothing else. | books.stet, game.stet |
 | Loading any save comes to an end, in a game that keeps all of these rules. | saving.stet |
+| The page starts a month over only after it has asked, and the player has said yes. | app.stet |
 
 The rules' code is also proved never to panic or overflow. The proofs assume that memory and time don't run out.
 
-They stop at the rules' files. They take the tables of chores, prices and fusses as given, and they say nothing of what the page passes to a rule, or draws from its answer.
+Apart from the last, which relies on Stet's experimental model of a page, they stop at the rules' files. They take the tables of chores, prices and fusses as given, and they say nothing of what the page passes to a rule, or draws from its answer.
 
 ## What's checked as it runs
 
@@ -55,16 +65,16 @@ They stop at the rules' files. They take the tables of chores, prices and fusses
 
 ## What's only tested
 
-- The numbers: each chore's work, crew and prerequisites, what each decree costs and how many minutes it adds, which wing is half price, the 30 days and the hour of supper.
-- Which moves are open to Nanny: any that leaves both crews with one to four servants.
-- That a game loads as it was saved, for short and long months, and what becomes of a damaged save or of two tabs at once.
+- The numbers: each chore's work, crew and prerequisites, what each decree costs and how many minutes it adds, which wing is half price, the first 50 cookies, the limits of three decrees and four servants, the 30 days and the hour of supper.
+- That a game loads as it was saved, for short and long months, and what becomes of a damaged save or of two tabs at once. The proof about loading would allow any decree to be dropped.
 - That old saves still load as they were played. site/src/golden has two long months, with every price, afternoon and move in them, and the chores that they start from. A save is replayed through the rules, so if old_saves.tests fails, the change would alter a month that a player has saved.
 - The balance. A simple bargain hunter wins with a week or more to spare. It loses without red tape, and so do three random players.
 - All that the page shows and does, such as drawing in gold the chores that have no time to spare. Page tests read back its figures and drawings, and win a whole month by clicking. The artwork was checked only by eye.
+- That the timeline outlines only a decree that the desk is offering, that Tab reaches every tooltip, and that nothing covers the chore that has the focus in a narrow window.
 
 ## The code
 
-The rules are the files in the table, with chores.stet, and have no vars or views. reign.stet holds the game and its clock, drafting.stet holds what's on the King's desk, and the views begin at app.stet.
+The rules are the files in the table but app.stet, with chores.stet, and have no vars or views. reign.stet holds the game and its clock, drafting.stet holds what's on the King's desk, and the views begin at app.stet.
 
 The page uses Stet's look, icons, dialogs, tabs, toasts, tooltips and shortcuts. It leaves out these parts:
 
