@@ -14,6 +14,7 @@ type Shortcut = fuss | office | red_tape | put_down | repeal | help
 var is_open = false
 var listener = shortcuts.Listener()
 
+// As a constant, this list would stop the proof of the claim in app.stet.
 live commands: List<Command<Shortcut>> = [
   Command { id: :fuss, label: "Decree a fuss", keys: "f" },
   Command { id: :office, label: "Found an office", keys: "o" },
