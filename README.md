@@ -16,11 +16,18 @@ It's written in Stet, whose pages are experimental. It has only been tried in Ch
     stet prove --thorough
     stet test --thorough --scripts
 
-## Questions for the owner
+## The months and the Queen
 
-- **Should a month outlast a crash of the browser?** It's kept in local storage, so a browser that's killed can lose its last minute of play. Stet's `:unsent` area would keep it, but saves would have to move there, and an older build wouldn't find them.
-- **Should a save keep the rules that it was played by?** It has no version, and is replayed through today's rules. If a change makes one of its decrees fail, the page says so. Any other change to a price or a chore would alter a saved month without a word, and only old_saves.tests stands in the way.
-- **Should Nanny's crews be limited to four?** The brief gives her the move that saves the most, with no limit. Here she can't add a fifth servant even when that would save the most.
+The question before a new month offers January to December, each with its own earliest supper. It suggests the following month after a win, and otherwise the same one. New players start in January. In February each chore starts with the work and crew that January gives the chore one row below it, in March two rows, and so on, wrapping from bottom to top. The 30 days, the prerequisites, the wings, the prices and the first 50 cookies never vary.
+
+In every month but January, the Queen comes on the nights of days 5, 10, 15, 20 and 25, unless that afternoon won the month. Each morning until her last visit, the page says what she would cut.
+
+- She cuts the one red tape whose loss would bring the nap forward most, and of equals the oldest. If no cut would save time, she cuts none.
+- The afternoon's cookies are earned first. Then she cuts, and then Nanny chooses her move, in the palace as cut.
+- There's no refund. The tape stays in the statute book, struck through, and that chore can't be taped to wait for the same one again that month.
+- Otherwise a cut tape is gone. It isn't drawn, and doesn't count toward circles, existing waits or the next tape's price.
+
+**A month's numbers must never change once released,** since a save has only its month and what the player did, and is replayed through the rules. A save or a record that names no month is January's.
 
 ## Where the brief was silent
 
@@ -31,7 +38,10 @@ It's written in Stet, whose pages are experimental. It has only been tried in Ch
 - A chore can have three fusses, and a wing three offices. Red tape is refused if the chore already waits for the other, even indirectly, since it could never do anything.
 - The page asks before it erases a month, even a finished one.
 - All tabs play one month. A tab that finds it has missed another's save takes that up in place of its own last move, and says so.
-- A damaged save loads as far as it can, under a notice. It's replaced only when the King plays on.
+- A damaged save loads as far as it can, under a notice. It's replaced only when the King plays on. If its month is impossible, none of it can be replayed, so the page shows the first day of January.
+- A tape that the Queen has cut is refused in her name, even if it would now also be a circle, a wait that's already there or too dear.
+- On a morning whose afternoon would win the month, the page says that the Queen will be too late, and names no cut.
+- Through the night, the timeline keeps the times of the afternoon that was played. A cut tape goes at once, and the chores move up in the morning.
 
 ## What's proved
 
