@@ -25,7 +25,7 @@ fn best_bargain(game: Game, choices: [Decree]) -> Decree? {
 }
 
 fn play_shrewdly(choices: [Decree]) -> Game {
-  var game = Game()
+  var game = Game(:january)
   while not game.is_over() {
     while best_bargain(game, choices) is some(decree) {
       game.enact(decree) catch _ { break }
@@ -40,7 +40,7 @@ fn play_shrewdly(choices: [Decree]) -> Game {
 pub fn winning_game() -> Game { play_shrewdly(fusses + offices + red_tape) }
 
 fn play_at_random(seed: u64) -> Game {
-  var game = Game(), dice = random.new(seed)
+  var game = Game(:january), dice = random.new(seed)
   while not game.is_over() {
     for _ in 0..4 {
       for choices in [red_tape, offices, fusses] {

@@ -3,6 +3,7 @@ must not panic
 
 import ./chores { Chore, customary_needs }
 import ./decrees { Decree, Level, fuss_work, office_paperwork, top_level }
+import ./months { Month }
 import ./nanny { Reassignment }
 import ./palace { Palace, Seconds }
 
@@ -22,17 +23,23 @@ pub spec fn times_decreed(statutes: [Statute], decree: Decree) -> Int {
   statutes.count(statute => statute.decree == decree)
 }
 
-// The palace is the customary one, changed by these decrees and moves and by nothing else.
-pub spec fn is_accounted_for(palace: Palace, statutes: [Statute], diary: [Entry]) -> Bool {
+// The palace is the month's first, changed by these decrees and moves and by nothing else.
+pub spec fn is_accounted_for(
+  month: Month,
+  palace: Palace,
+  statutes: [Statute],
+  diary: [Entry],
+) -> Bool {
   every chore: Chore {
     fusses = times_decreed(statutes, :fuss(chore))
     offices = times_decreed(statutes, :office(chore.wing))
     job = palace.job(chore)
+    row = month.row_for(chore)
     fusses <= top_level
       and offices <= top_level
-      and job.work == chore.work + work_of_fusses(fusses)
+      and job.work == row.work + work_of_fusses(fusses)
       and job.paperwork == offices * office_paperwork
-      and job.crew == chore.first_crew + diary.sum(entry => servants_gained(entry, chore))
+      and job.crew == row.first_crew + diary.sum(entry => servants_gained(entry, chore))
       and palace.needs(chore)
         == customary_needs(chore) + statutes.flat_map(statute => statute.decree.new_needs(chore))
   }

@@ -1,4 +1,4 @@
-// The palace's chores, as they stand on the first afternoon.
+// The palace's chores, as they stand on January's first afternoon.
 must not panic
 
 pub const chore_count = 32

@@ -4,6 +4,7 @@ must not panic
 import ./books { Entry, Statute, is_accounted_for, times_decreed }
 import ./chores { Chore }
 import ./decrees { Decree, Level, decree_never_hastens_the_nap, top_level }
+import ./months { Month }
 import ./nanny { best_reassignment, end_after, is_possible, reassigned }
 import ./palace { Palace, Seconds }
 import ./schedule { Schedule }
@@ -26,6 +27,7 @@ pub type Refusal =
 
 // `drafts` has the palace as it was before each of today's decrees.
 pub type Game {
+  pub readonly month: Month,
   pub readonly palace: Palace,
   pub readonly cookies: Int = first_cookies,
   pub readonly statutes: List<Statute> = [],
@@ -45,9 +47,9 @@ pub type Game {
   claim @statutes.size <= most_cookies
 
   // Nothing happens to the palace that isn't in the books, and a repeal keeps that true.
-  claim is_accounted_for(@palace, @statutes, @diary)
+  claim is_accounted_for(@month, @palace, @statutes, @diary)
   claim every i in 0..@drafts.size {
-    is_accounted_for(@drafts[i], @statutes[..@statutes.size - @drafts.size + i], @diary)
+    is_accounted_for(@month, @drafts[i], @statutes[..@statutes.size - @drafts.size + i], @diary)
   }
 
   // There's a draft for each of today's decrees, and none for an earlier day's.
@@ -63,14 +65,16 @@ pub type Game {
   // The past is never rewritten, even by a method that's added later.
   claim every method {
     sealed = (old self).statutes.size - (old self).drafts.size
-    @diary.starts_with((old self).diary) and @statutes.starts_with((old self).statutes[..sealed])
+    @month == (old self).month
+      and @diary.starts_with((old self).diary)
+      and @statutes.starts_with((old self).statutes[..sealed])
   }
 
-pub fn Game.new() -> Game {
-  claim identical(result.palace, Palace())
+pub fn Game.new(month: Month) -> Game {
+  claim result.month == month and identical(result.palace, Palace(month))
   claim result.statutes.is_empty() and result.diary.is_empty()
 
-  Game { palace: Palace() }
+  Game { month, palace: Palace(month) }
 }
 
 pub fn Game.is_won(self) -> Bool { @diary.last() is some(entry) and entry.end >= supper }

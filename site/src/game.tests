@@ -1,5 +1,5 @@
 fn after_idle_days(days: Int) -> Game {
-  var game = Game()
+  var game = Game(:january)
   for _ in 0..days { game.play_day() }
   game
 }
@@ -10,7 +10,7 @@ test "half a minute earns nothing" {
 }
 
 test "a fuss delays the nap only if it's on the longest chain" {
-  var game = Game()
+  var game = Game(:january)
   game.enact(:fuss(:muster_ducks))
   game.repeal()
   game.enact(:fuss(:inspect_pillows))
@@ -20,7 +20,7 @@ test "a fuss delays the nap only if it's on the longest chain" {
 }
 
 test "each refusal gives its reason" {
-  var game = Game()
+  var game = Game(:january)
   expect game.enact(:office(:kitchen)) fails Refusal.too_dear(10)
   expect game.enact(:red_tape(:wake_cow, :milk_cow)) fails Refusal.circular([:wake_cow, :milk_cow])
   expect game.enact(:red_tape(:wake_cow, :wake_cow)) fails Refusal.circular([:wake_cow])
@@ -41,7 +41,7 @@ test "a king who decrees nothing loses on the thirtieth day" {
 
 // The kitchen's chain takes 12 minutes here, once the cow is awake. Only a test can set a job so.
 fn with_sleepy_cow(minutes: u16) -> Game {
-  var game = Game()
+  var game = Game(:january)
   game.palace.jobs[Int(Chore.wake_cow)].work = minutes
   game.palace.jobs[Int(Chore.milk_cow)].work = 2
   game.play_day()
@@ -54,7 +54,7 @@ test "six o'clock exactly is a win, and a minute before isn't" {
 }
 
 test "yesterday's decrees can't be repealed" {
-  var game = Game()
+  var game = Game(:january)
   game.enact(:fuss(:make_bed))
   game.play_day()
   before = game
@@ -63,7 +63,8 @@ test "yesterday's decrees can't be repealed" {
 }
 
 const rich_game = Game {
-  palace: Palace(),
+  month: :january,
+  palace: Palace(:january),
   cookies: 50 + 20 * 250,
   diary: List.filled(20, Entry { end: 250 * 60 }),
 }

@@ -46,16 +46,17 @@ fn describe_entry(entry: Entry) -> Text {
   "{afternoon}, and Nanny saves {entry.saved} s from {move.from.name} to {move.to.name}"
 }
 
-test "an old save loads as the month that was played, and is saved again in the same form" {
+test "an old save loads as the month that was played, and is saved again as January's" {
   (text, expected) = each((won_month, won_month_story), (last_morning, last_morning_story))
   game = json.decode<Save>(text).load()
   expect story(game).join("\n") == expected.trim()
-  expect json.encode(save(game)) == text.replace("\n", "").replace(" ", "")
+  with_month = text.replace(`"days_played"`, `"month":"january","days_played"`)
+  expect json.encode(save(game)) == with_month.replace("\n", "").replace(" ", "")
 }
 
 // Two months don't lean on every chore or price, but somebody's month may.
 test "every save is replayed from the same chores" {
-  palace = Game().palace
+  palace = Game(:january).palace
   lines = Chore.all.map(chore => {
     job = palace.job(chore)
     slack = time_to_spare(palace)[Int(chore)]

@@ -2,6 +2,7 @@
 must not panic
 
 import ./chores { Chore, Crew, chore_count, customary_needs }
+import ./months { Month }
 import ./network { Network }
 
 pub type Seconds = Int where it >= 0
@@ -24,13 +25,15 @@ claim every crew: Crew { 60 % crew == 0 }
 
 pub data Palace { network: Network, jobs: List<Job> } where jobs.size == chore_count
 
-pub fn Palace.new() -> Palace {
+pub fn Palace.new(month: Month) -> Palace {
   claim every chore: Chore { result.needs(chore) == customary_needs(chore) }
   claim every chore: Chore {
-    result.job(chore) == Job { work: chore.work, crew: chore.first_crew }
+    row = month.row_for(chore)
+    result.job(chore) == Job { work: row.work, crew: row.first_crew }
   }
 
-  jobs = Chore.all.map(chore => Job { work: chore.work, crew: chore.first_crew })
+  rows = Chore.all.map(chore => month.row_for(chore))
+  jobs = rows.map(row => Job { work: row.work, crew: row.first_crew })
   Palace { network: Network.customary(), jobs }
 }
 

@@ -74,7 +74,7 @@ pub fn end_replay() {
 
 pub fn start_over() {
   end_replay()
-  @latest = Game()
+  @latest = Game(@latest.month)
   keep()
 }
 

@@ -5,9 +5,12 @@ must not panic
 import json { Json }
 import ./decrees { Decree }
 import ./game { Game, days_in_month }
+import ./months { Month }
 
 pub data SavedDecree { day: Int, decree: Decree }
-pub data Save { days_played: Int = 0, decrees: List<SavedDecree> = [] }
+
+// A save from before there were months is January's.
+pub data Save { month: Month = :january, days_played: Int = 0, decrees: List<SavedDecree> = [] }
 pub Save is Json
 
 // The day on which each month that was won reached supper.
@@ -16,17 +19,18 @@ pub Wins is Json
 
 pub fn save(game: Game) -> Save {
   decrees = game.statutes.map(statute => SavedDecree { day: statute.day, decree: statute.decree })
-  Save { days_played: game.diary.size, decrees }
+  Save { month: game.month, days_played: game.diary.size, decrees }
 }
 
 // A decree that the rules refuse is left out.
 pub fn Save.load(self) -> Game {
   // No save, however it was made, hangs the page or plays an afternoon that it doesn't list.
   claim terminates
+  claim result.month == @month
   claim result.diary.size <= max(0, @days_played)
   claim result.is_over() or result.diary.size >= @days_played
 
-  var game = Game()
+  var game = Game(@month)
   while not game.is_over() {
     decreases days_in_month - game.diary.size
 

@@ -5,8 +5,8 @@ const won_month: Str = embed "golden/won_month.json"
 
 type Step = enact(Decree) | repeal | play_day
 
-test "a game loads as it was saved" (steps: [Step; 10]) {
-  var game = Game()
+test "a game loads as it was saved" (month: Month, steps: [Step; 10]) {
+  var game = Game(month)
   for step in steps {
     match step {
       :enact(decree) => game.enact(decree) catch _ { continue }
@@ -20,10 +20,11 @@ test "a game loads as it was saved" (steps: [Step; 10]) {
 
 // The King saves up for each wish in turn, so these months reach offices and red tape.
 test "a long month loads as it was saved, with what's still to be repealed" (
+  month: Month,
   wishes: [(Decree, Bool); 16],
 ) {
   set_time_limit(2m)
-  var game = Game()
+  var game = Game(month)
   for (decree, has_second_thoughts) in wishes {
     while not game.is_over() and decree.price(game.level(decree), game.day()) > game.cookies {
       game.play_day()
@@ -195,6 +196,9 @@ test "a damaged save is reported, and left as it is until the King plays on" wit
     whole.replace("make_bed", "make_tea"),
     whole.replace(`"days_played":2`, `"days_played":1`),
     `{"days_played":-1}`,
+    whole.replace("january", "smarch"),
+    whole.replace(`"january"`, "13"),
+    whole.replace(`"january"`, "null"),
   )
 
   tab = open_tab("/")

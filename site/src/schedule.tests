@@ -1,5 +1,5 @@
 test "the first afternoon is set by the bed, in 31 and a half minutes" {
-  schedule = Schedule(Palace())
+  schedule = Schedule(Palace(:january))
 
   // Down 7, stuffing 5:30, inspection 5, bed 5, monsters 5 and curtains 4.
   expect schedule.end == 31 * 60 + 30
@@ -9,7 +9,7 @@ test "the first afternoon is set by the bed, in 31 and a half minutes" {
 }
 
 test "the chores with no slack are those on the longest chain" {
-  palace = Palace()
+  palace = Palace(:january)
   slacks = Schedule(palace).slacks(palace)
   expect Chore.all.filter(chore => slacks[Int(chore)] == 0)
     == [:gather_down, :stuff_pillows, :inspect_pillows, :make_bed, :evict_monsters, :draw_curtains]
@@ -21,7 +21,7 @@ test "a delay moves the nap by just what's left of it after the slack" (
   late: Chore,
   minutes: u8,
 ) {
-  var palace = Palace()
+  var palace = Palace(:january)
   for (chore, need) in links {
     palace.network.link(chore, need) catch _ { continue }
   }
