@@ -1,9 +1,9 @@
-import widgets/dialog
 import widgets/toasts
 import widgets/tooltips
 import ./advice { advice }
 import ./drafting
 import ./help { Help }
+import ./new_month { NewMonthQuestion }
 import ./red_tape { CircleRefusal, TapePrompt }
 import ./reign
 import ./reports { Announcer }
@@ -12,8 +12,8 @@ import ./sidebar { Sidebar }
 import ./status_bar { StatusBar }
 import ./timeline { Timeline }
 
-// A month is only given up when the player has been asked, and has said yes.
-claim before reign.start_over() { dialog.confirm returned true }
+// A month is only given up when the player has been asked, and has chosen the next.
+claim before reign.start_over(month) { new_month.choose returned some(month) }
 
 view Page() {
   <div class="page light" on.keydown={help.press(event)}>
@@ -34,7 +34,7 @@ view Page() {
     if drafting.is_holding_tape { <TapePrompt/> }
     if drafting.refused_circle is some(chain) { <CircleRefusal chain={chain}/> }
     <Announcer/>
-    <dialog.ConfirmDialog/>
+    <NewMonthQuestion/>
     <toasts.ToastList/>
     <tooltips.Tooltips/>
   </div>

@@ -18,7 +18,9 @@ pub view Ending() {
     <p>"History will call him " <b>{epithet(reign.game)}</b> "."</p>
     <MonthChart/>
     <MonthTotals/>
-    if reign.earliest_win is some(day) { <small>"Your earliest supper was on day {day}."</small> }
+    if reign.records.earliest(reign.game.month) is some(day) {
+      <small>"Your earliest supper in {reign.game.month.title} was on day {day}."</small>
+    }
   </div>
 }
 

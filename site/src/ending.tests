@@ -35,11 +35,12 @@ test "a whole month can be won by clicking, and the record outlasts it" {
   expect tab.attribute(css(".king"), "data-mood") == "feasting"
 
   tab.click("Begin a new month")
+  tab.click(css("input[value=january]"))
   tab.click("Start afresh")
   tab.reload()
   expect read(tab, "#day, #cookies, #nap") == "1 of 30 | 50 | 1:31"
   lose(tab)
-  expect read(tab, ".ending small") == "Your earliest supper was on day {day}."
+  expect read(tab, ".ending small") == "Your earliest supper in January was on day {day}."
 }
 
 fn lose(tab: BrowserTab) {
@@ -88,5 +89,5 @@ test "the record is the earliest of all the wins" {
   tab.store(:local, "wins", `{"days":[25,19,22]}`)
   tab.store(:local, "reign", `{"days_played":30}`)
   tab.reload()
-  expect read(tab, ".ending small") == "Your earliest supper was on day 19."
+  expect read(tab, ".ending small") == "Your earliest supper in January was on day 19."
 }

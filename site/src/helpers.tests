@@ -1,4 +1,5 @@
 import test_tabs { BrowserTab, css }
+import ./months { Month }
 
 // The text of everything that matches, in one line.
 pub fn read(tab: BrowserTab, selector: Str) -> Text { tab.texts(css(selector)).join(" | ") }
@@ -9,4 +10,11 @@ pub fn play_days(tab: BrowserTab, days: Int) {
     tab.click("Skip ahead")
     tab.click("Wake up")
   }
+}
+
+// Gives up the month that's being played.
+pub fn start_month(tab: BrowserTab, month: Month) {
+  tab.click("Start over")
+  tab.click(css("input[value={month.name}]"))
+  tab.click("Abdicate")
 }

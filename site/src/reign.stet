@@ -3,6 +3,7 @@ import storage
 import widgets/toasts
 import ./decrees { Decree }
 import ./game { Game, Refusal }
+import ./months { Month }
 import ./saving { Save, Wins, save }
 import ./schedule { Schedule }
 import ./time_to_spare { time_to_spare }
@@ -27,7 +28,8 @@ pub live now = if @phase == :ended { Int(@schedule.end) } else { @replay_clock }
 pub live cookies = @game.cookies + @replay_clock / 60
 pub live diary = if @phase == :afternoon { @game.diary } else { @latest.diary }
 pub live last_move = @diary.last()?.move
-pub live earliest_win = @wins.value.days.min()
+pub live records = @wins.value
+pub live suggested_month = if @latest.is_won() { @latest.month.following() } else { @latest.month }
 pub live can_repeal = @latest.can_repeal()
 
 // Loading leaves out whatever it can't read or the rules refuse.
@@ -55,8 +57,8 @@ pub fn begin_afternoon() {
   if @phase != :morning { return }
   @replayed = @latest
   @latest.play_day()
-  day = @latest.day()
-  if keep() and @latest.is_won() { @wins.change(it => it.days.push(day)) }
+  (month, day) = (@latest.month, @latest.day())
+  if keep() and @latest.is_won() { @wins.change(it => it.add(month, day)) }
 }
 
 pub fn end_afternoon() {
@@ -72,9 +74,9 @@ pub fn end_replay() {
   @is_night = false
 }
 
-pub fn start_over() {
+pub fn start_over(month: Month) {
   end_replay()
-  @latest = Game(@latest.month)
+  @latest = Game(month)
   keep()
 }
 

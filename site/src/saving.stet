@@ -13,9 +13,26 @@ pub data SavedDecree { day: Int, decree: Decree }
 pub data Save { month: Month = :january, days_played: Int = 0, decrees: List<SavedDecree> = [] }
 pub Save is Json
 
-// The day on which each month that was won reached supper.
-pub data Wins { days: List<Int> = [] }
+// The day on which each month that was won reached supper. `days` has January's, as it did before
+// there were other months.
+pub data Win { month: Month, day: Int }
+pub data Wins { days: List<Int> = [], other_months: List<Win> = [] }
 pub Wins is Json
+
+pub fn Wins.earliest(self, month: Month) -> Int? { @days_in(month).min() }
+
+fn Wins.days_in(self, month: Month) -> List<Int> {
+  if month == :january { return @days }
+  @other_months.filter(win => win.month == month).map(win => win.day)
+}
+
+pub fn Wins.add(edit self, month: Month, day: Int) {
+  // A win goes on its own month's record, and on no other's.
+  claim @days_in(month) == old @days_in(month) + [day]
+  claim every other: Month { other == month or @days_in(other) == old @days_in(other) }
+
+  if month == :january { @days.push(day) } else { @other_months.push(Win { month, day }) }
+}
 
 pub fn save(game: Game) -> Save {
   decrees = game.statutes.map(statute => SavedDecree { day: statute.day, decree: statute.decree })

@@ -127,7 +127,8 @@ test "a win that gives way to another tab's month isn't put on record" with test
   is_overtaken = each(false, true)
   if is_overtaken { tab.store(:local, "reign", won_month, is_heard: false) }
   tab.click("Refuse to nap!")
-  expect tab.stored(:local, "wins") == if is_overtaken { none } else { `{"days":[18]}` }
+  expect tab.stored(:local, "wins")
+    == if is_overtaken { none } else { `{"days":[18],"other_months":[]}` }
 }
 
 test "a month that's still open is saved again if the browser has cleared its storage"

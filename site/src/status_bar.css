@@ -12,6 +12,7 @@
 
 dl { display: flex; gap: 1.6rem; margin: 0 }
 dt { color: #cbbde0; font-size: 0.62rem; letter-spacing: 0.09em; text-transform: uppercase }
+#month { color: var(--gold); font-weight: 700 }
 
 dd {
   margin: 0;

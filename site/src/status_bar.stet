@@ -1,4 +1,4 @@
-// The day, the cookie jar and the hour of the nap.
+// The date, the cookie jar and the hour of the nap.
 import icons { Icon }
 import ./game { days_in_month, supper }
 import ./new_month
@@ -9,7 +9,7 @@ pub view StatusBar() {
   <div class="status-bar">
     <dl>
       <div>
-        <dt>"Day"</dt><dd id="day">"{reign.game.day()}" <small>" of {days_in_month}"</small></dd>
+        <dt id="month">{reign.game.month.title}</dt><dd id="day">"{reign.game.day()}" <small>" of {days_in_month}"</small></dd>
       </div>
       <div>
         <dt>"Cookies"</dt><dd id="cookies"><Icon name={icons.cookie}/>"{reign.cookies}"</dd>
