@@ -152,6 +152,14 @@ pub fn Network.link(edit self, chore: Chore, need: Chore) fails Circle {
   @prerequisites[Int(chore)].push(need)
 }
 
+// Lifts the wait of `chore` for `need`. The ranks still hold, with one wait fewer to keep in order.
+pub fn Network.unlink(edit self, chore: Chore, need: Chore) {
+  claim @needs(chore) == (old self).needs(chore).filter(other => other != need)
+  claim every other: Chore { other == chore or @needs(other) == old @needs(other) }
+
+  @prerequisites[Int(chore)].retain(other => other != need)
+}
+
 // Ranks in the same order with the gaps taken out, since each lift could otherwise double them.
 fn closed_up(ranks: [Int]) -> List<Rank> {
   require ranks.size == chore_count

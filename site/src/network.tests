@@ -18,6 +18,14 @@ test "two waits that are each allowed can't both be had if they make a circle" {
   expect network.link(:gather_down, :taste_milk) fails Circle { .. }
 }
 
+test "once a wait is lifted, the two chores can be tied the other way round" {
+  var network = Network.customary()
+  network.link(:wake_cow, :draw_curtains)
+  network.unlink(:wake_cow, :draw_curtains)
+  network.link(:draw_curtains, :wake_cow)
+  expect network.needs(:wake_cow).is_empty() and network.needs(:draw_curtains).has(:wake_cow)
+}
+
 // A plain search that knows nothing of ranks.
 fn waits_for(network: Network, chore: Chore, other: Chore) -> Bool {
   var seen = Set<Chore>(), pending: List<Chore> = [chore]
