@@ -6,12 +6,18 @@ import ./decrees { Decree, Level, fuss_work, office_paperwork, top_level }
 import ./months { Month }
 import ./nanny { Reassignment }
 import ./palace { Palace, Seconds }
+import ./queen { Cut, Tape }
 
 // `delay` is how much later the decree made the nap, when it was sealed.
 pub data Statute { decree: Decree, day: Size, level: Level, price: Size, delay: Int }
 
-// An afternoon, and the night after it. `saved` is the seconds that Nanny's move saved.
-pub data Entry { end: Seconds, move: Reassignment? = none, saved: Int = 0 }
+pub fn Statute.tape(self) -> Tape? {
+  if @decree is :red_tape(chore, need) { Tape { chore, need } } else { none }
+}
+
+// An afternoon, and the night after it. `saved` is the seconds that Nanny's move saved, once the
+// Queen had made her cut.
+pub data Entry { end: Seconds, cut: Cut? = none, move: Reassignment? = none, saved: Int = 0 }
 
 pub fn Entry.earnings(self) -> Int {
   claim result * 60 <= @end < (result + 1) * 60
@@ -19,11 +25,20 @@ pub fn Entry.earnings(self) -> Int {
   @end / 60
 }
 
+pub fn is_cut(diary: [Entry], tape: Tape) -> Bool {
+  diary.any(entry => entry.cut is some(cut) and cut.tape == tape)
+}
+
+// The red tape that the Queen hasn't cut, oldest first.
+pub fn standing_tapes(statutes: [Statute], diary: [Entry]) -> List<Tape> {
+  statutes.filter_map(statute => statute.tape()).filter(tape => not is_cut(diary, tape))
+}
+
 pub spec fn times_decreed(statutes: [Statute], decree: Decree) -> Int {
   statutes.count(statute => statute.decree == decree)
 }
 
-// The palace is the month's first, changed by these decrees and moves and by nothing else.
+// The palace is the month's first, changed by these decrees, cuts and moves and by nothing else.
 pub spec fn is_accounted_for(
   month: Month,
   palace: Palace,
@@ -35,13 +50,14 @@ pub spec fn is_accounted_for(
     offices = times_decreed(statutes, :office(chore.wing))
     job = palace.job(chore)
     row = month.row_for(chore)
+    taped_needs = statutes.flat_map(statute => statute.decree.new_needs(chore))
     fusses <= top_level
       and offices <= top_level
       and job.work == row.work + work_of_fusses(fusses)
       and job.paperwork == offices * office_paperwork
       and job.crew == row.first_crew + diary.sum(entry => servants_gained(entry, chore))
       and palace.needs(chore)
-        == customary_needs(chore) + statutes.flat_map(statute => statute.decree.new_needs(chore))
+        == customary_needs(chore) + taped_needs.filter(need => not is_cut(diary, Tape { chore, need }))
   }
 }
 

@@ -17,7 +17,7 @@ pub type Decree =
   | office(Wing)                         // Paperwork for every chore in a wing.
   | red_tape(chore: Chore, need: Chore)  // The chore has to wait for another.
 
-// How many of a decree's series came before it. Game proves that a month can't pay for more.
+// How many of a decree's series stood before it. Game proves that a month can't pay for more.
 pub type Level = Int where 0 <= it <= 10_000
 
 // All red tape is one series.

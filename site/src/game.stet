@@ -1,12 +1,13 @@
 // A month of afternoons: the cookie jar, the statute book and the diary.
 must not panic
 
-import ./books { Entry, Statute, is_accounted_for, times_decreed }
+import ./books { Entry, Statute, is_accounted_for, is_cut, standing_tapes, times_decreed }
 import ./chores { Chore }
 import ./decrees { Decree, Level, decree_never_hastens_the_nap, top_level }
 import ./months { Month }
 import ./nanny { best_reassignment, end_after, is_possible, reassigned }
 import ./palace { Palace, Seconds }
+import ./queen { Cut, Tape, best_cut, is_queens_day, without }
 import ./schedule { Schedule }
 
 pub const days_in_month = 30
@@ -20,6 +21,7 @@ const most_cookies = first_cookies + days_in_month * supper / 60
 
 pub type Refusal =
   | month_over
+  | cut_by_queen
   | circular(chain: List<Chore>)
   | already_waits
   | no_more_room
@@ -86,20 +88,30 @@ pub fn Game.day(self) -> Size {
   if @is_over() { @diary.size } else { @diary.size + 1 }
 }
 
+pub fn Game.tapes(self) -> List<Tape> { standing_tapes(@statutes, @diary) }
+
+// The Queen has cut this very tape.
+pub fn Game.forbids(self, decree: Decree) -> Bool {
+  decree is :red_tape(chore, need) and is_cut(@diary, Tape { chore, need })
+}
+
 pub fn Game.level(self, decree: Decree) -> Level {
   claim if decree is :red_tape(_, _) {
-    result == @statutes.count(statute => statute.decree is :red_tape(_, _))
+    result == @statutes.count(statute => statute.tape() is some(tape) and not is_cut(@diary, tape))
   } else {
     result == times_decreed(@statutes, decree)
   }
 
-  @statutes.count(statute => statute.decree.is_in_series_with(decree))
+  @statutes.count(
+    statute => statute.decree.is_in_series_with(decree) and not @forbids(statute.decree)
+  )
 }
 
 // The decree could be sealed today, if the King had the cookies.
 pub spec fn Game.allows(self, decree: Decree) -> Bool {
   not @is_over()
     and not @has_run_out_of(decree)
+    and not @forbids(decree)
     and not decree.is_circular(@palace)
     and not decree.is_needless(@palace)
 }
@@ -108,16 +120,21 @@ pub spec fn Game.has_run_out_of(self, decree: Decree) -> Bool {
   decree is not :red_tape(_, _) and times_decreed(@statutes, decree) >= top_level
 }
 
-// The reason that the King is given is a true one, and a rule is named before a price.
+// The reason that the King is given is a true one, and a rule is named before a price. The
+// Queen is named before any other rule of red tape.
 pub spec fn Game.is_reason(self, refusal: Refusal, decree: Decree) -> Bool {
   match refusal {
     :month_over => @is_over()
     :no_more_room => not @is_over() and @has_run_out_of(decree)
+    :cut_by_queen => not @is_over() and @forbids(decree)
     :circular(chain) => not @is_over()
+      and not @forbids(decree)
       and decree is :red_tape(chore, need)
       and @palace.network.leads(chain, chore, need)
-    :already_waits =>
-      not @is_over() and decree.is_needless(@palace) and not decree.is_circular(@palace)
+    :already_waits => not @is_over()
+      and not @forbids(decree)
+      and decree.is_needless(@palace)
+      and not decree.is_circular(@palace)
     :too_dear(shortfall) =>
       @allows(decree) and 0 < shortfall == decree.price(@level(decree), @day()) - @cookies
   }
@@ -131,6 +148,7 @@ pub fn Game.preview(self, decree: Decree) -> Palace fails Refusal {
 
   if @is_over() { fail Refusal.month_over }
   if decree is not :red_tape(_, _) and @level(decree) >= top_level { fail Refusal.no_more_room }
+  if @forbids(decree) { fail Refusal.cut_by_queen }
   next = decree.applied_to(@palace, @level(decree)) catch circle {
     fail Refusal.circular(circle.chain)
   }
@@ -227,12 +245,21 @@ pub fn Game.would_end_with(self, today: Entry) -> Bool {
   today.end >= supper or @day() == days_in_month
 }
 
+// What the Queen would cut, as things stand.
+pub fn Game.threatened_cut(self) -> Cut? { best_cut(@palace, @tapes()) }
+
+fn as_cut(take palace: Palace, cut: Cut?) -> Palace {
+  if cut is some(made) { without(palace, made.tape) } else { palace }
+}
+
 // How today will go, if nothing more is decreed.
 pub fn Game.forecast(self) -> Entry {
   afternoon = Entry { end: Schedule(@palace).end }
   if @would_end_with(afternoon) { return afternoon }
-  move = best_reassignment(@palace) else return afternoon
-  Entry { ..afternoon, move, saved: Int(afternoon.end) - end_after(@palace, move) }
+  cut = if is_queens_day(@month, @day()) { @threatened_cut() } else { none }
+  palace = as_cut(@palace, cut)
+  move = best_reassignment(palace) else return Entry { ..afternoon, cut }
+  Entry { ..afternoon, cut, move, saved: Int(Schedule(palace).end) - end_after(palace, move) }
 }
 
 // Plays the afternoon, and then the night unless the game is over.
@@ -241,21 +268,29 @@ pub fn Game.play_day(edit self) {
   spec before = old @palace
   claim @cookies == old @cookies + Schedule(before).end / 60
   claim @diary.size == old @diary.size + 1
-  claim if not @is_over() and best_reassignment(before) is some(move) {
-    identical(@palace, reassigned(before, move))
+
+  // The Queen cuts first, if it's her night, and Nanny chooses her move in the palace as cut.
+  spec is_visited = is_queens_day(old @month, old @day()) and Schedule(before).end < supper
+  spec cut = if is_visited { best_cut(before, old @tapes()) } else { none }
+  spec after_cut = if cut is some(made) { without(before, made.tape) } else { before }
+  claim if not @is_over() and best_reassignment(after_cut) is some(move) {
+    identical(@palace, reassigned(after_cut, move))
   } else {
-    identical(@palace, before)
+    identical(@palace, after_cut)
   }
 
   // The diary gains the entry that was forecast, and it says what really happened.
   claim @diary == old @diary + [(old self).forecast()]
   claim @diary.last() is some(entry)
     and entry.end == Schedule(before).end
-    and entry.saved == entry.end - Schedule(@palace).end
+    and entry.cut == cut
+    and entry.saved == Schedule(after_cut).end - Schedule(@palace).end
     and if entry.move is some(move) {
-      is_possible(before, move) and identical(@palace, reassigned(before, move)) and entry.saved > 0
+      is_possible(after_cut, move)
+        and identical(@palace, reassigned(after_cut, move))
+        and entry.saved > 0
     } else {
-      identical(@palace, before)
+      identical(@palace, after_cut)
     }
 
   claim @is_won() == (Schedule(before).end >= supper)
@@ -264,6 +299,7 @@ pub fn Game.play_day(edit self) {
 
   proof funds_are_limited(self)
   entry = @forecast()
+  @palace = as_cut(@palace, entry.cut)
   if entry.move is some(move) { @palace = reassigned(@palace, move) }
   @cookies += entry.earnings()
   @diary.push(entry)

@@ -1,5 +1,8 @@
-fn after_idle_days(days: Int) -> Game {
-  var game = Game(:january)
+import ./nanny { Reassignment }
+import ./words { clock_face }
+
+fn after_idle_days(days: Int, month: Month = :january) -> Game {
+  var game = Game(month)
   for _ in 0..days { game.play_day() }
   game
 }
@@ -78,4 +81,95 @@ test "repealing today's decrees brings back the morning" (wishes: List<Decree>) 
   expect game.statutes.all(statute => statute.delay >= 0)
   while game.can_repeal() { game.repeal() }
   expect game == rich_game
+}
+
+fn figures(game: Game) -> Text {
+  "day {game.day()}, {game.cookies} cookies, nap at {clock_face(Schedule(game.palace).end)}"
+}
+
+fn next_tape_price(game: Game) -> Int {
+  sample = Decree.red_tape(:wake_cow, :wake_cow)
+  sample.price(game.level(sample), game.day())
+}
+
+const stove_tape = Tape { chore: :light_stove, need: :draw_curtains }
+
+// The stove is taped to the curtains on day 2, and it's now the morning of day 5.
+fn with_taped_stove(month: Month) -> Game {
+  var game = after_idle_days(1, month: month)
+  game.enact(:red_tape(:light_stove, :draw_curtains))
+  for _ in 2..5 { game.play_day() }
+  game
+}
+
+test "the Queen cuts after the afternoon is paid, and Nanny moves in the palace as cut" {
+  var game = with_taped_stove(:february)
+  expect figures(game) == "day 5, 157 cookies, nap at 1:46"
+  expect game.diary.all(entry => entry.cut is none)
+  tonight = game.forecast()
+  expect tonight.cut == Cut { tape: stove_tape, saved: 19 * 60 }
+  expect tonight.move == Reassignment { from: :light_stove, to: :evict_monsters }
+  expect tonight.saved == 90
+  game.play_day()
+  expect figures(game) == "day 6, 203 cookies, nap at 1:26" and game.diary.last() == tonight
+}
+
+test "a cut tape can't be tied again, and is otherwise gone" {
+  var game = with_taped_stove(:february)
+  game.play_day()
+  expect game.enact(:red_tape(:light_stove, :draw_curtains)) fails Refusal.cut_by_queen
+  game.enact(:red_tape(:light_stove, :evict_monsters))
+  expect figures(game) == "day 6, 123 cookies, nap at 1:45"
+  game.repeal()
+  game.enact(:red_tape(:draw_curtains, :light_stove))
+  expect game.cookies == 123
+
+  // The cut tape would now be a circle too, and too dear.
+  expect game.enact(:red_tape(:light_stove, :draw_curtains)) fails Refusal.cut_by_queen
+}
+
+test "of two cuts that save the same, she cuts the older tape" {
+  peacocks = Tape { chore: :hush_peacocks, need: :evict_monsters }
+  cow = Tape { chore: :wake_cow, need: :sing_lullaby }
+  (tapes, nap) = each(([peacocks, cow], "1:44"), ([cow, peacocks], "1:42"))
+  var game = after_idle_days(9, month: :february)
+  expect game.cookies == 287
+  for tape in tapes { game.enact(:red_tape(tape.chore, tape.need)) }
+  expect figures(game) == "day 10, 7 cookies, nap at 2:08"
+  game.play_day()
+  expect game.diary[9].cut == Cut { tape: tapes[0], saved: 21 * 60 + 30 }
+  expect figures(game) == "day 11, 75 cookies, nap at {nap}" and next_tape_price(game) == 200
+}
+
+test "a cut saves little if another tape backs it up" {
+  var game = after_idle_days(9, month: :february)
+  game.enact(:red_tape(:hush_peacocks, :draw_curtains))
+  game.enact(:red_tape(:light_stove, :draw_curtains))
+  expect figures(game) == "day 10, 7 cookies, nap at 1:50"
+  game.play_day()
+  expect game.diary[9].cut == Cut { tape: stove_tape, saved: 15 } and game.diary[9].saved == 4 * 60
+  expect figures(game) == "day 11, 57 cookies, nap at 1:46"
+}
+
+test "she leaves a tape that gains nothing" {
+  var game = after_idle_days(4, month: :february)
+  expect game.cookies == 162
+  game.enact(:red_tape(:light_lamp, :wake_cow))
+  game.play_day()
+  expect game.diary[4].cut is none and next_tape_price(game) == 200
+  expect figures(game) == "day 6, 107 cookies, nap at 1:25"
+}
+
+test "she doesn't come in January" {
+  var game = with_taped_stove(:january)
+  game.play_day()
+  expect figures(game) == "day 6, 202 cookies, nap at 1:45" and game.tapes() == [stove_tape]
+}
+
+test "she doesn't come after an afternoon that wins the month" {
+  var game = with_taped_stove(:february)
+  game.palace.jobs[Int(Chore.light_stove)].paperwork = 300
+  expect game.threatened_cut() is not none
+  game.play_day()
+  expect game.is_won() and game.diary[4].cut is none and game.tapes() == [stove_tape]
 }
