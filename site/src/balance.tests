@@ -3,6 +3,7 @@ import random
 import ./chores { Chore, Wing }
 import ./decrees { Decree }
 import ./game { Game }
+import ./months { Month }
 import ./schedule { Schedule }
 
 const fusses = Chore.all.map(chore => Decree.fuss(chore))
@@ -24,8 +25,8 @@ fn best_bargain(game: Game, choices: [Decree]) -> Decree? {
   best
 }
 
-fn play_shrewdly(choices: [Decree]) -> Game {
-  var game = Game(:january)
+fn play_shrewdly(month: Month, choices: [Decree]) -> Game {
+  var game = Game(month)
   while not game.is_over() {
     while best_bargain(game, choices) is some(decree) {
       game.enact(decree) catch _ { break }
@@ -37,7 +38,7 @@ fn play_shrewdly(choices: [Decree]) -> Game {
   game
 }
 
-pub fn winning_game() -> Game { play_shrewdly(fusses + offices + red_tape) }
+pub fn winning_game(month: Month) -> Game { play_shrewdly(month, fusses + offices + red_tape) }
 
 fn play_at_random(seed: u64) -> Game {
   var game = Game(:january), dice = random.new(seed)
@@ -55,12 +56,12 @@ fn play_at_random(seed: u64) -> Game {
 }
 
 test "a king who saves up for the best bargain reaches supper with a week to spare" {
-  game = winning_game()
+  game = winning_game(:january)
   expect game.is_won() and 15 <= game.day() <= 23
 }
 
 test "the same king doesn't get there without red tape" {
-  expect not play_shrewdly(fusses + offices).is_won()
+  expect not play_shrewdly(:january, fusses + offices).is_won()
 }
 
 test "nor does a king who decrees at random" { expect not play_at_random(each(1, 2, 3)).is_won() }

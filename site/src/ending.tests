@@ -17,7 +17,7 @@ fn buy(tab: BrowserTab, decree: Decree) {
 
 test "a whole month can be won by clicking, and the record outlasts it" {
   set_time_limit(3m)
-  plan = winning_game()
+  plan = winning_game(:january)
   tab = open_tab("/")
   var day = 1
   for statute in plan.statutes {

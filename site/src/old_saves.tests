@@ -3,11 +3,13 @@
 // Each .txt was worked out apart from this program. Don't rewrite one to match a change.
 import json
 import test_tabs { open_tab }
+import ./balance { winning_game }
 import ./books { Entry, Statute }
 import ./chores { Chore }
 import ./decrees { Decree }
 import ./game { Game }
 import ./helpers { read }
+import ./months { Month }
 import ./saving { Save, save }
 import ./time_to_spare { time_to_spare }
 
@@ -16,6 +18,7 @@ const won_month: Str = embed "golden/won_month.json"
 const won_month_story: Str = embed "golden/won_month.txt"
 const last_morning: Str = embed "golden/last_morning.json"
 const last_morning_story: Str = embed "golden/last_morning.txt"
+const year: Str = embed "golden/year.txt"
 
 fn story(game: Game) -> List<Text> {
   var lines = List<Text>()
@@ -52,6 +55,31 @@ test "an old save loads as the month that was played, and is saved again as Janu
   expect story(game).join("\n") == expected.trim()
   with_month = text.replace(`"days_played"`, `"month":"january","days_played"`)
   expect json.encode(save(game)) == with_month.replace("\n", "").replace(" ", "")
+}
+
+fn summary(game: Game) -> Text {
+  var lines: List<Text> = [
+    "{game.month.name}: won on day {game.day()} with {game.statutes.size} decrees, and {game.cookies} cookies left",
+    "  afternoons: " + game.diary.map(entry => "{entry.end}").join(" "),
+  ]
+
+  for i, entry in game.diary {
+    cut = entry.cut else continue
+    lines.push(
+      "  day {i + 1}: the Queen saves {cut.saved} s, since {cut.tape.chore.name} no longer waits for {cut.tape.need.name}"
+    )
+  }
+
+  lines.join("\n")
+}
+
+// January's is won_month.
+test "every other month can be won, by just the afternoons and cuts that it was released with" {
+  set_time_limit(5m)
+  month = Month.all[each(1..12)]
+  game = winning_game(month)
+  expect game.is_won() and summary(game) == year.trim().split_text("\n\n").list()[Int(month) - 1]
+  expect json.decode<Save>(json.encode(save(game))).load() == game
 }
 
 // Two months don't lean on every chore or price, but somebody's month may.
