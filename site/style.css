@@ -13,6 +13,7 @@
   --dark-gold: #8a5a00;
   --tape: #c62f3e;
   --royal: #5b3a8e;
+  --queen: #17695f;
 
   /* The most of a narrow window that the King's papers may cover. */
   --floating-height: 58dvh;

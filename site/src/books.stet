@@ -29,6 +29,10 @@ pub fn is_cut(diary: [Entry], tape: Tape) -> Bool {
   diary.any(entry => entry.cut is some(cut) and cut.tape == tape)
 }
 
+pub fn day_of_cut(diary: [Entry], tape: Tape) -> Int? {
+  diary.find_where(entry => entry.cut is some(cut) and cut.tape == tape).map(i => i + 1)
+}
+
 // The red tape that the Queen hasn't cut, oldest first.
 pub fn standing_tapes(statutes: [Statute], diary: [Entry]) -> List<Tape> {
   statutes.filter_map(statute => statute.tape()).filter(tape => not is_cut(diary, tape))

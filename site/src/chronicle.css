@@ -13,3 +13,5 @@ dd { margin: 0; font: 700 1.3rem var(--font-heading); font-variant-numeric: lini
 .statutes { max-height: 24rem; margin: 0; padding-left: 2.2rem; overflow: auto; font-family: var(--font-heading) }
 .statutes li { margin: 0 0 0.55rem; line-height: 1.25 }
 .statutes small { display: block; color: var(--faint-ink); font: 0.75rem var(--font-sans) }
+.statutes s { color: var(--faint-ink) }
+.statutes .cut { color: var(--queen); font-weight: 700 }

@@ -1,4 +1,5 @@
 // The month so far: a chart of its naps, and the book of its decrees.
+import ./books { Statute, day_of_cut }
 import ./game { days_in_month, supper }
 import ./reign
 import ./wording { wording }
@@ -62,19 +63,27 @@ pub view StatuteBook() {
     <p class="blank">"The pages are blank. The King has decreed nothing."</p>
   } else {
     <ol class="statutes" reversed tabindex="0" aria-label="Decrees, newest first">
-      for i, statute in reverse reign.game.statutes key i {
-        <li>
-          <b>{wording(statute.decree, statute.level)}</b>
-          <small>
-            "Day {statute.day} · {cookie_count(statute.price)} · "
-            if statute.delay > 0 {
-              "gained {time_span(statute.delay)}"
-            } else {
-              "gained nothing at the time"
-            }
-          </small>
-        </li>
-      }
+      for i, statute in reverse reign.game.statutes key i { <StatuteLine statute={statute}/> }
     </ol>
   }
+}
+
+view StatuteLine(statute: Statute) {
+  live words = wording(statute.decree, statute.level)
+  live cut_on = if statute.tape() is some(tape) { day_of_cut(reign.diary, tape) } else { none }
+
+  <li>
+    <b>
+      if @cut_on is none { {@words} } else { <s>{@words}</s> }
+    </b>
+    <small>
+      "Day {statute.day} · {cookie_count(statute.price)} · "
+      if statute.delay > 0 {
+        "gained {time_span(statute.delay)}"
+      } else {
+        "gained nothing at the time"
+      }
+    </small>
+    if @cut_on is some(day) { <small class="cut">"Cut by the Queen on day {day}"</small> }
+  </li>
 }

@@ -1,5 +1,6 @@
 // The lines on the timeline, each from the end of a chore to the start of one that waits for it.
 import ./chores { Chore, chore_count, customary_needs }
+import ./queen { Tape }
 import ./reign
 import ./ruler { Ruler }
 
@@ -7,7 +8,9 @@ import ./ruler { Ruler }
 pub view Links(scale: Ruler) {
   <svg viewBox="0 0 100 {chore_count}" preserveAspectRatio="none" aria-hidden="true">
     for chore in Chore.all {
-      for need in reign.game.palace.needs(chore) { <Link chore={chore} need={need} scale={scale}/> }
+      for need in reign.game.palace.needs(chore) {
+        if not reign.is_gone(Tape { chore, need }) { <Link chore={chore} need={need} scale={scale}/> }
+      }
     }
   </svg>
 }

@@ -11,6 +11,7 @@
 }
 
 .matters { background: var(--royal); color: white; font-weight: 700 }
+.cut { background: var(--queen); color: white }
 .circular { background: #fde8e6; color: var(--tape) }
 
 .prompt {

@@ -6,11 +6,15 @@ import ./offer { Offer }
 import ./reign
 import ./words { quoted, time_span }
 
-type Verdict = later(Int) | no_later | circular | already_waits
+type Verdict = later(Int) | no_later | cut | circular | already_waits
 
 fn verdict_on(need: Chore) -> Verdict {
   offer = Offer(reign.game, :red_tape(drafting.selected, need)) catch refusal {
-    return if refusal is :circular(_) { :circular } else { :already_waits }
+    return match refusal {
+      :cut_by_queen => :cut
+      :circular(_) => :circular
+      else => :already_waits
+    }
   }
 
   if offer.delay > 0 { :later(offer.delay) } else { :no_later }
@@ -24,11 +28,13 @@ pub view TapeTag(need: Chore) {
     id="tag-{need.name}"
     class="tag"
     class.matters={@verdict is :later(_)}
+    class.cut={@verdict == :cut}
     class.circular={@verdict == :circular}
   >
     match @verdict {
       :later(delay) => "+{time_span(delay)}"
       :no_later => "no later"
+      :cut => "cut by the Queen"
       :circular => "circular"
       :already_waits => "already waits"
     }

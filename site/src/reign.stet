@@ -1,9 +1,11 @@
 // The game that's being played, and how far through the day the page has got.
 import storage
 import widgets/toasts
+import ./books { is_cut }
 import ./decrees { Decree }
 import ./game { Game, Refusal }
 import ./months { Month }
+import ./queen { Tape }
 import ./saving { Save, Wins, save }
 import ./schedule { Schedule }
 import ./time_to_spare { time_to_spare }
@@ -40,6 +42,9 @@ pub live phase: Phase = if @replayed is not none {
 } else {
   if @latest.is_over() { :ended } else { :morning }
 }
+
+// A tape goes on the night of its cut, while `game` is still the afternoon's.
+pub fn is_gone(tape: Tape) -> Bool { is_cut(@diary, tape) }
 
 pub fn enact(decree: Decree) fails Refusal {
   if @phase != :morning { return }

@@ -24,7 +24,9 @@ pub view Scene() {
         />
         for wing in Wing.all { <Room wing={wing}/> }
         for i, statute in reign.game.statutes key i {
-          if statute.decree is :red_tape(chore, need) { <Ribbon from={need} to={chore}/> }
+          if statute.tape() is some(tape) and not reign.is_gone(tape) {
+            <Ribbon from={tape.need} to={tape.chore}/>
+          }
         }
         <ThroneHall/>
         <rect class="lawn" x="-900" y="243" width="3080" height="8"/>
