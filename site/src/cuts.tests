@@ -1,9 +1,14 @@
 // What the page shows of the Queen and her cuts.
+import json
 import test_tabs { BrowserTab, css, open_tab }
+import ./balance { winning_game }
 import ./helpers { play_days, read, start_month }
 import ./months { Month }
+import ./saving { Save, save }
 
 with test_tabs
+
+const stove_tape = "the tape that makes “Light the stove” wait for “Draw the curtains”"
 
 fn tape(tab: BrowserTab, chore: Str, need: Str) {
   tab.click(chore)
@@ -66,4 +71,78 @@ test "a new month forgets what she cut" {
   play_days(tab, 1)
   tape(tab, "Light the stove", "Draw the curtains")
   expect read(tab, "#cookies, #nap") == "0 | 1:56"
+}
+
+test "her forecast follows each decree and repeal" {
+  tab = with_taped_stove(:february)
+  expect read(tab, "#nap, .threat")
+    == "1:56 | The Queen comes on day 5. As things stand, she would save 27 min 30 s by cutting {stove_tape}."
+  expect read(tab, ".forecast").starts_with("Tonight Nanny")
+  tab.click("Repeal")
+  expect read(tab, "#cookies, .threat")
+    == "80 | The Queen comes on day 5. As things stand, she would cut nothing."
+}
+
+test "the forecast, and then the report, give her cut and Nanny's move, each with its saving" {
+  tab = with_taped_stove(:february)
+  play_days(tab, 3)
+  move = "a servant from “Light the stove” to “Evict the monsters”"
+  expect read(tab, "#cookies, #nap, .threat, .forecast")
+    == "157 | 1:46"
+      + " | The Queen comes tonight. As things stand, she would save 19 min by cutting {stove_tape}."
+      + " | After that cut, Nanny will save 1 min 30 s by moving {move}."
+  tab.click("Refuse to nap!")
+  tab.click("Skip ahead")
+  expect read(tab, ".earned, .snip, .overnight")
+    == "+46 cookies | Snip! The Queen cuts {stove_tape}. That saves her 19 min."
+      + " | By candlelight, Nanny moves {move}. That saves her 1 min 30 s."
+  tab.click("Wake up")
+  expect read(tab, ".threat b") == "The Queen comes on day 10."
+
+  // The next night isn't hers.
+  tab.click("Refuse to nap!")
+  tab.click("Skip ahead")
+  expect tab.count(css(".snip")) == 0
+}
+
+test "she comes even when there's nothing worth cutting" {
+  tab = open_tab("/")
+  tab.store(:local, "reign", `{"month":"february","days_played":4}`)
+  tape(tab, "Light the night-light", "Wake the cow")
+  expect read(tab, ".threat") == "The Queen comes tonight. As things stand, she would cut nothing."
+  tab.click("Refuse to nap!")
+  tab.click("Skip ahead")
+  expect read(tab, ".snip")
+    == "The Queen comes with her scissors, but no cut would save her a second, so she cuts nothing."
+  tab.click("Wake up")
+  expect read(tab, "#cookies, #nap, #red-tape .price") == "107 | 1:25 | 200"
+}
+
+test "in January no Queen is forecast, and none comes" {
+  tab = with_taped_stove(:january)
+  always(() => not tab.has_text(css("body"), "Queen"), () => play_days(tab, 4))
+  expect read(tab, "#day, #cookies, #nap") == "6 of 30 | 202 | 1:45"
+}
+
+test "she's forecast on the morning of her last visit, and not after it" {
+  tab = open_tab("/")
+  tab.store(:local, "reign", `{"month":"june","days_played":24}`)
+  expect read(tab, ".threat b") == "The Queen comes tonight."
+  play_days(tab, 1)
+  expect tab.count(css(".threat")) == 0
+}
+
+test "no cut is forecast when the afternoon will win the month, and January follows December" {
+  tab = open_tab("/")
+  tab.store(:local, "reign", json.encode(Save { ..save(winning_game(:december)), days_played: 24 }))
+  expect read(tab, ".threat")
+    == "The Queen is due on the night of day 25, but supper will come first."
+  tab.click("Refuse to nap!")
+  tab.click("Skip ahead")
+  expect read(tab, "#day, .ending h2") == "25 of 30 | Supper is served!"
+  tab.click("Statute book")
+  expect tab.count(css(".statutes s")) == 4
+  tab.click("Begin a new month")
+  tab.click("Start afresh")
+  expect read(tab, "#month, #day") == "January | 1 of 30"
 }

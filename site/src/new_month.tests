@@ -4,6 +4,7 @@ import ./helpers { read, start_month }
 with test_tabs
 
 const won_month: Str = embed "golden/won_month.json"
+const won_february: Str = embed "golden/won_february.json"
 
 fn suggestion(tab: BrowserTab) -> Text { read(tab, ".calendar label:has(:checked) b") }
 
@@ -54,6 +55,20 @@ test "an old win is January's, February is suggested next, and declining changes
   expect tab.count(css("dialog")) == 0
   expect read(tab, "#month, #day, .ending h2") == "January | 18 of 30 | Supper is served!"
   expect tab.stored(:local, "reign") == won_month and tab.stored(:local, "wins") == `{"days":[18]}`
+}
+
+test "a win in February goes on February's record, and leaves January's" {
+  tab = open_tab("/")
+  tab.store(:local, "wins", `{"days":[18]}`)
+  tab.store(:local, "reign", won_february.replace(`"days_played":28`, `"days_played":27`))
+  tab.click("Refuse to nap!")
+  tab.click("Skip ahead")
+  tab.reload()
+  expect read(tab, ".damaged, .ending small") == "Your earliest supper in February was on day 28."
+  tab.click("Begin a new month")
+  expect suggestion(tab) == "March"
+  expect tab.texts(css(".calendar small"))
+    == ["Supper on day 18", "Supper on day 28"] + List<Text>.filled(10, "No supper yet")
 }
 
 test "an ending shows its own month's earliest supper, and no other's" {

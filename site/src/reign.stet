@@ -5,7 +5,7 @@ import ./books { is_cut }
 import ./decrees { Decree }
 import ./game { Game, Refusal }
 import ./months { Month }
-import ./queen { Tape }
+import ./queen { Tape, is_queens_day }
 import ./saving { Save, Wins, save }
 import ./schedule { Schedule }
 import ./time_to_spare { time_to_spare }
@@ -30,6 +30,7 @@ pub live now = if @phase == :ended { Int(@schedule.end) } else { @replay_clock }
 pub live cookies = @game.cookies + @replay_clock / 60
 pub live diary = if @phase == :afternoon { @game.diary } else { @latest.diary }
 pub live last_move = @diary.last()?.move
+pub live is_queen_here = @phase == :night and is_queens_day(@game.month, @game.day())
 pub live records = @wins.value
 pub live suggested_month = if @latest.is_won() { @latest.month.following() } else { @latest.month }
 pub live can_repeal = @latest.can_repeal()
