@@ -120,7 +120,10 @@ test "she comes even when there's nothing worth cutting" {
 
 test "in January no Queen is forecast, and none comes" {
   tab = with_taped_stove(:january)
-  always(() => not tab.has_text(css("body"), "Queen"), () => play_days(tab, 4))
+  always(
+    () => not tab.has_text(css("body"), "Queen") and tab.count(css(".queen")) == 0,
+    () => play_days(tab, 4),
+  )
   expect read(tab, "#day, #cookies, #nap") == "6 of 30 | 202 | 1:45"
 }
 
@@ -145,4 +148,21 @@ test "no cut is forecast when the afternoon will win the month, and January foll
   tab.click("Begin a new month")
   tab.click("Start afresh")
   expect read(tab, "#month, #day") == "January | 1 of 30"
+}
+
+test "she's in the palace with her scissors on her five nights, and at no other time" {
+  set_time_limit(2m)
+  tab = with_taped_stove(:february)
+  var seen = List<Text>()
+  for day in 2..30 {
+    for (target, time) in [
+      ("Refuse to nap!", "afternoon"), ("Skip ahead", "night"), ("Wake up", "dawn"),
+    ] {
+      tab.click(target)
+      if tab.count(css("#palace .queen .scissors")) > 0 { seen.push("{time} {day}") }
+      if tab.count(css(".scrap")) > 0 { seen.push("with a tape") }
+    }
+  }
+
+  expect seen == ["night 5", "with a tape", "night 10", "night 15", "night 20", "night 25"]
 }

@@ -6,6 +6,7 @@ import ./chores { chore_count, largest_crew }
 import ./drafting
 import ./game { days_in_month, supper }
 import ./new_month
+import ./queen { days_between_visits, last_visit }
 import ./reign
 import ./words { clock_face }
 
@@ -74,5 +75,17 @@ view Rules() {
       "A chore always has from 1 to {largest_crew}."
     </li>
     <li><b>"Repeal"</b> " refunds a decree, until that day's afternoon begins."</li>
+    <li>
+      <b>"The months"</b>
+      " each deal the work and the servants to different chores, and each keeps "
+      "its own earliest supper. Choose one when you start over."
+    </li>
+    <li>
+      <b>"The Queen"</b>
+      " comes in every month but January, every {days_between_visits} nights until "
+      "day {last_visit}. Before Nanny moves, she cuts the one red tape whose loss saves the most time, "
+      "or the oldest of equals. There's no refund, and that tape can't be tied again that month. "
+      "Each morning, you're told what she would cut."
+    </li>
   </ul>
 }

@@ -17,6 +17,13 @@ test "the Chancellor's advice follows what the King has tried" {
   expect read(tab, "#fuss .price") == "15"
 }
 
+test "the help explains the months and the Queen" {
+  tab = open_tab("/")
+  tab.click("How to play")
+  expect read(tab, "dialog li b").ends_with("The months | The Queen")
+  expect read(tab, "dialog li").contains("every month but January, every 5 nights until day 25.")
+}
+
 test "the keys do what the help says" {
   tab = open_tab("/")
   play_days(tab, 2)

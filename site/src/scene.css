@@ -42,6 +42,8 @@ svg {
 .lawn { fill: #6fa85f; stroke: none }
 .ribbon { fill: none; stroke: var(--tape); stroke-width: 3.5; stroke-dasharray: 1; animation: unroll 0.8s }
 .bow { fill: var(--tape) }
+.scrap { fill: none; stroke: var(--tape); stroke-width: 3.5 }
+.blade { rotate: 22deg; animation: snip 0.3s 8 alternate ease-in-out }
 
 /* A phone shows only the middle of the palace, so that the King stays large enough to see. */
 @media (width < 60rem) {
@@ -52,6 +54,10 @@ svg {
 
 @keyframes walk {
   from { translate: var(--from) }
+}
+
+@keyframes snip {
+  to { rotate: 3deg }
 }
 
 @keyframes unroll {
