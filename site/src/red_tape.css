@@ -32,6 +32,11 @@
   font-weight: 700;
 }
 
+/* Where the King's papers are beside the timeline, the prompt keeps to their column. */
+@media (width >= 60rem) {
+  .prompt { inset-inline: auto max(1rem, 50% - 43rem); justify-content: space-between; width: 23.5rem }
+}
+
 .circle { position: relative; padding-left: 2.2rem; line-height: 1.7rem; list-style: none }
 .circle li { margin: 0 }
 
