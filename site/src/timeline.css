@@ -4,7 +4,7 @@
   --name: 8.6rem;
   --crew: 3.3rem;
   --hatching: repeating-linear-gradient(135deg, #fffd 0 2px, #3a2a4d55 2px 4px);
-  padding: 2.1rem 0.75rem 0.6rem;
+  padding: 3rem 0.75rem 0.6rem;
   overflow: clip;
 }
 
@@ -18,7 +18,9 @@
 }
 
 .mark, .pin { position: absolute; inset-block: 0; transition: left 0.5s }
-.mark { border-left: 1px solid #f0e7d4; color: var(--faint-ink) }
+
+/* The ruler's labels are a line above the pin's, so that it can never cover one. */
+.mark { top: -1.4rem; border-left: 1px solid #f0e7d4; color: var(--faint-ink) }
 .pin { border-left: 2px solid var(--pin); translate: -1px }
 .future { position: absolute; inset: 0; border-left: 2px solid var(--tape); background: #fffcf4b8 }
 .nap { --pin: var(--royal) }
@@ -35,7 +37,6 @@
 .pin span {
   border-radius: 1rem;
   background: var(--pin);
-  box-shadow: -14px 0 6px var(--paper), 14px 0 6px var(--paper);
   color: white;
   font-weight: 700;
 }
@@ -131,5 +132,6 @@
 @media (width < 44rem) {
   .timeline { --name: 7.6rem; --crew: 3.1rem; padding-inline: 0.35rem 0.8rem }
   .chore { font-size: 0.74rem }
+  .pin span { translate: -70% }
   .mark:not(:nth-child(4n + 1)) span { display: none }
 }

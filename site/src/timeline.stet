@@ -15,9 +15,7 @@ pub view Timeline() {
       <div class="layer" aria-hidden="true">
         for mark in @scale.marks() {
           <div class="mark" style.left="{@scale.percent(mark)}%">
-            if @scale.percent((mark - reign.schedule.end).abs()) > 8.0 {
-              <span>{clock_face(mark)}</span>
-            }
+            <span>{clock_face(mark)}</span>
           </div>
         }
         <Links scale={@scale}/>
