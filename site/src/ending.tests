@@ -5,6 +5,8 @@ import ./helpers { play_days, read }
 
 with test_tabs
 
+const won_month: Str = embed "golden/won_month.json"
+
 fn buy(tab: BrowserTab, decree: Decree) {
   targets: List<Text> = match decree {
     :fuss(chore) => [chore.title, css("#fuss")]
@@ -90,4 +92,12 @@ test "the record is the earliest of all the wins" {
   tab.store(:local, "reign", `{"days_played":30}`)
   tab.reload()
   expect read(tab, ".ending small") == "Your earliest supper in January was on day 19."
+}
+
+test "the status bar and the pin speak of no nap after a win, but do after a loss" {
+  tab = open_tab("/")
+  tab.store(:local, "reign", won_month)
+  expect read(tab, ".status-bar dt, .pin") == "January | Cookies | Chores done | Supper | Done 6:00"
+  tab.store(:local, "reign", `{"days_played":30}`)
+  expect read(tab, ".status-bar dt, .pin") == "January | Cookies | Nap at | Supper | Nap 1:25"
 }

@@ -14,7 +14,10 @@ pub view StatusBar() {
       <div>
         <dt>"Cookies"</dt><dd id="cookies"><Icon name={icons.cookie}/>"{reign.cookies}"</dd>
       </div>
-      <div><dt>"Nap at"</dt><dd id="nap">{clock_face(reign.schedule.end)}</dd></div>
+      <div>
+        <dt>{if reign.game.is_won() { "Chores done" } else { "Nap at" }}</dt>
+        <dd id="nap">{clock_face(reign.schedule.end)}</dd>
+      </div>
     </dl>
     <progress aria-label="The way to supper" max={supper} value={reign.schedule.end}></progress>
     <dl><div><dt>"Supper"</dt><dd>{clock_face(supper)}</dd></div></dl>

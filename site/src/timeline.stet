@@ -31,7 +31,10 @@ pub view Timeline() {
           <div class="future" style.left="{@scale.percent(reign.now)}%"></div>
         }
         <div class="pin nap" style.left="{@scale.percent(reign.schedule.end)}%">
-          <span>"Nap {clock_face(reign.schedule.end)}"</span>
+          <span>
+            if reign.game.is_won() { "Done " } else { "Nap " }
+            {clock_face(reign.schedule.end)}
+          </span>
         </div>
       </div>
     </div>
