@@ -35,7 +35,25 @@ pub fn day_of_cut(diary: [Entry], tape: Tape) -> Int? {
 
 // The red tape that the Queen hasn't cut, oldest first.
 pub fn standing_tapes(statutes: [Statute], diary: [Entry]) -> List<Tape> {
-  statutes.filter_map(statute => statute.tape()).filter(tape => not is_cut(diary, tape))
+  claim every tape: Tape {
+    result.has(tape) == uncut_needs(statutes, diary, tape.chore).has(tape.need)
+  }
+
+  tapes = statutes.filter_map(statute => statute.tape())
+  prove every tape: Tape {
+    tapes.has(tape) == taped_needs(statutes, tape.chore).has(tape.need)
+  } by {
+    each_tape_is_a_wait(statutes, tape)
+  }
+
+  tapes.filter(tape => not is_cut(diary, tape))
+}
+
+proof fn each_tape_is_a_wait(statutes: [Statute], tape: Tape) {
+  claim statutes.filter_map(statute => statute.tape()).has(tape)
+    == taped_needs(statutes, tape.chore).has(tape.need)
+
+  if statutes.size > 0 { each_tape_is_a_wait(statutes[..statutes.size - 1], tape) }
 }
 
 pub spec fn times_decreed(statutes: [Statute], decree: Decree) -> Int {
@@ -54,14 +72,39 @@ pub spec fn is_accounted_for(
     offices = times_decreed(statutes, :office(chore.wing))
     job = palace.job(chore)
     row = month.row_for(chore)
-    taped_needs = statutes.flat_map(statute => statute.decree.new_needs(chore))
     fusses <= top_level
       and offices <= top_level
       and job.work == row.work + work_of_fusses(fusses)
       and job.paperwork == offices * office_paperwork
       and job.crew == row.first_crew + diary.sum(entry => servants_gained(entry, chore))
-      and palace.needs(chore)
-        == customary_needs(chore) + taped_needs.filter(need => not is_cut(diary, Tape { chore, need }))
+      and (every need in taped_needs(statutes, chore) { not customary_needs(chore).has(need) })
+      and palace.needs(chore) == customary_needs(chore) + uncut_needs(statutes, diary, chore)
+  }
+}
+
+spec fn taped_needs(statutes: [Statute], chore: Chore) -> [Chore] {
+  statutes.flat_map(statute => statute.decree.new_needs(chore))
+}
+
+pub spec fn uncut_needs(statutes: [Statute], diary: [Entry], chore: Chore) -> [Chore] {
+  taped_needs(statutes, chore).filter(need => not is_cut(diary, Tape { chore, need }))
+}
+
+// A night's entry takes the tape that was cut off the books, and no other.
+pub proof fn night_lifts_only_its_cut(
+  statutes: [Statute],
+  diary: [Entry],
+  entry: Entry,
+  chore: Chore,
+) {
+  require diary.size < Size.max_items()
+
+  spec before = uncut_needs(statutes, diary, chore)
+  spec after = uncut_needs(statutes, diary + [entry], chore)
+  claim if entry.cut is some(cut) and cut.tape.chore == chore {
+    after == before.filter(need => need != cut.tape.need)
+  } else {
+    after == before
   }
 }
 

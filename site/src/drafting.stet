@@ -81,7 +81,8 @@ pub fn dismiss_circle() { @refused_circle = none }
 fn explain(refusal: Refusal) {
   match refusal {
     :too_dear(shortfall) => toasts.show("The jar is {cookie_count(shortfall)} short.")
-    :cut_by_queen => toasts.show("The Queen has cut that tape, and won't have it tied again this month.")
+    :cut_by_queen =>
+      toasts.show("The Queen has cut that tape, and won't have it tied again this month.")
     :circular(chain) => @refused_circle = chain
     :already_waits => toasts.show("It already has to wait for that.")
     :no_more_room => toasts.show("There's no room for another of those.")

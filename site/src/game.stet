@@ -1,12 +1,15 @@
 // A month of afternoons: the cookie jar, the statute book and the diary.
 must not panic
 
-import ./books { Entry, Statute, is_accounted_for, is_cut, standing_tapes, times_decreed }
-import ./chores { Chore }
+import ./books {
+  Entry, Statute, is_accounted_for, is_cut, night_lifts_only_its_cut, standing_tapes, times_decreed,
+  uncut_needs,
+}
+import ./chores { Chore, customary_needs }
 import ./decrees { Decree, Level, decree_never_hastens_the_nap, top_level }
 import ./months { Month }
 import ./nanny { best_reassignment, end_after, is_possible, reassigned }
-import ./palace { Palace, Seconds }
+import ./palace { Job, Palace, Seconds }
 import ./queen { Cut, Tape, best_cut, is_queens_day, without }
 import ./schedule { Schedule }
 
@@ -54,6 +57,11 @@ pub type Game {
     is_accounted_for(@month, @drafts[i], @statutes[..@statutes.size - @drafts.size + i], @diary)
   }
 
+  // The Queen cuts only on her own nights, so never in January, and never after supper.
+  claim every i in 0..@diary.size {
+    @diary[i].cut is none or (is_queens_day(@month, i + 1) and @diary[i].end < supper)
+  }
+
   // There's a draft for each of today's decrees, and none for an earlier day's.
   claim if @is_over() { @drafts.is_empty() }
   claim every i in 0..@statutes.size {
@@ -88,7 +96,17 @@ pub fn Game.day(self) -> Size {
   if @is_over() { @diary.size } else { @diary.size + 1 }
 }
 
-pub fn Game.tapes(self) -> List<Tape> { standing_tapes(@statutes, @diary) }
+// Oldest first.
+pub fn Game.tapes(self) -> List<Tape> {
+  // These are just the waits in the palace that aren't customary.
+  claim every tape: Tape {
+    result.has(tape)
+      == (@palace.needs(tape.chore).has(tape.need)
+        and not customary_needs(tape.chore).has(tape.need))
+  }
+
+  standing_tapes(@statutes, @diary)
+}
 
 // The Queen has cut this very tape.
 pub fn Game.forbids(self, decree: Decree) -> Bool {
@@ -293,17 +311,37 @@ pub fn Game.play_day(edit self) {
       identical(@palace, after_cut)
     }
 
+  // The King loses no wait but the one tape that's reported, and no work or paperwork. The two
+  // savings add up to all the time that he loses.
+  claim @diary.last() is some(entry) and every chore: Chore {
+    @palace.job(chore) == Job { ..before.job(chore), crew: @palace.job(chore).crew }
+      and every need: Chore {
+        is_lifted = entry.cut?.tape == Tape { chore, need } and not customary_needs(chore).has(need)
+        @palace.needs(chore).has(need) == (before.needs(chore).has(need) and not is_lifted)
+      }
+  }
+
+  claim @diary.last() is some(entry)
+    and Schedule(@palace).end == entry.end - (entry.cut?.saved else 0) - entry.saved
+
   claim @is_won() == (Schedule(before).end >= supper)
   claim @is_over() == (@is_won() or old @day() == days_in_month)
   claim identical(@statutes, old @statutes) and not @can_repeal()
 
   proof funds_are_limited(self)
   entry = @forecast()
+  prove if entry.cut is some(made) { not customary_needs(made.tape.chore).has(made.tape.need) }
+  spec diary = @diary
   @palace = as_cut(@palace, entry.cut)
   if entry.move is some(move) { @palace = reassigned(@palace, move) }
   @cookies += entry.earnings()
   @diary.push(entry)
   @drafts.clear()
+  prove every chore: Chore {
+    @palace.needs(chore) == customary_needs(chore) + uncut_needs(@statutes, @diary, chore)
+  } by {
+    night_lifts_only_its_cut(@statutes, diary, entry, chore)
+  }
 }
 
 proof fn funds_are_limited(game: Game) {

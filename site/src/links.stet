@@ -9,7 +9,9 @@ pub view Links(scale: Ruler) {
   <svg viewBox="0 0 100 {chore_count}" preserveAspectRatio="none" aria-hidden="true">
     for chore in Chore.all {
       for need in reign.game.palace.needs(chore) {
-        if not reign.is_gone(Tape { chore, need }) { <Link chore={chore} need={need} scale={scale}/> }
+        if not reign.is_gone(Tape { chore, need }) {
+          <Link chore={chore} need={need} scale={scale}/>
+        }
       }
     }
   </svg>

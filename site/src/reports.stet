@@ -32,7 +32,11 @@ view QueensForecast(day: Int, is_too_late: Bool) {
       "The Queen is due on the night of day {day}, but supper will come first."
     } else {
       <b>
-        if day == reign.game.day() { "The Queen comes tonight." } else { "The Queen comes on day {day}." }
+        if day == reign.game.day() {
+          "The Queen comes tonight."
+        } else {
+          "The Queen comes on day {day}."
+        }
       </b>
       " As things stand, she would "
       if @threat is some(cut) {

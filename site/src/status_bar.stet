@@ -9,13 +9,16 @@ pub view StatusBar() {
   <div class="status-bar">
     <dl>
       <div>
-        <dt id="month">{reign.game.month.title}</dt><dd id="day">"{reign.game.day()}" <small>" of {days_in_month}"</small></dd>
+        <dt id="month">{reign.game.month.title}</dt>
+        <dd id="day">"{reign.game.day()}" <small>" of {days_in_month}"</small></dd>
       </div>
       <div>
         <dt>"Cookies"</dt><dd id="cookies"><Icon name={icons.cookie}/>"{reign.cookies}"</dd>
       </div>
       <div>
-        <dt>{if reign.game.is_won() { "Chores done" } else { "Nap at" }}</dt>
+        <dt>
+          {if reign.game.is_won() { "Chores done" } else { "Nap at" }}
+        </dt>
         <dd id="nap">{clock_face(reign.schedule.end)}</dd>
       </div>
     </dl>
