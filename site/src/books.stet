@@ -42,18 +42,9 @@ pub fn standing_tapes(statutes: [Statute], diary: [Entry]) -> List<Tape> {
   tapes = statutes.filter_map(statute => statute.tape())
   prove every tape: Tape {
     tapes.has(tape) == taped_needs(statutes, tape.chore).has(tape.need)
-  } by {
-    each_tape_is_a_wait(statutes, tape)
   }
 
   tapes.filter(tape => not is_cut(diary, tape))
-}
-
-proof fn each_tape_is_a_wait(statutes: [Statute], tape: Tape) {
-  claim statutes.filter_map(statute => statute.tape()).has(tape)
-    == taped_needs(statutes, tape.chore).has(tape.need)
-
-  if statutes.size > 0 { each_tape_is_a_wait(statutes[..statutes.size - 1], tape) }
 }
 
 pub spec fn times_decreed(statutes: [Statute], decree: Decree) -> Int {

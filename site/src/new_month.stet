@@ -20,6 +20,8 @@ pub action ask() {
 
 // Shows the question, and returns none if the player declines.
 fn choose() -> Month? {
+  claim result == if @answer == :yes { some(@choice) } else { none }
+
   @choice = reign.suggested_month
   @answer = :awaited
   await until @answer != :awaited
