@@ -81,6 +81,26 @@ pub spec fn uncut_needs(statutes: [Statute], diary: [Entry], chore: Chore) -> [C
   taped_needs(statutes, chore).filter(need => not is_cut(diary, Tape { chore, need }))
 }
 
+// A decree that the rules allow keeps the books true, once it's written in them.
+pub proof fn decree_is_accounted_for(
+  month: Month,
+  before: Palace,
+  after: Palace,
+  statutes: [Statute],
+  diary: [Entry],
+  statute: Statute,
+) {
+  require is_accounted_for(month, before, statutes, diary)
+  require statute.decree.is_carried_out(statute.level, before, after)
+  require if statute.decree is :red_tape(chore, need) {
+    not before.needs(chore).has(need) and not is_cut(diary, Tape { chore, need })
+  } else {
+    statute.level == times_decreed(statutes, statute.decree) < top_level
+  }
+
+  claim is_accounted_for(month, after, statutes + [statute], diary)
+}
+
 // A night's entry takes the tape that was cut off the books, and no other.
 pub proof fn night_lifts_only_its_cut(
   statutes: [Statute],

@@ -2,8 +2,8 @@
 must not panic
 
 import ./books {
-  Entry, Statute, is_accounted_for, is_cut, night_lifts_only_its_cut, standing_tapes, times_decreed,
-  uncut_needs,
+  Entry, Statute, decree_is_accounted_for, is_accounted_for, is_cut, night_lifts_only_its_cut,
+  standing_tapes, times_decreed, uncut_needs,
 }
 import ./chores { Chore, customary_needs }
 import ./decrees { Decree, Level, decree_never_hastens_the_nap, top_level }
@@ -220,8 +220,14 @@ pub fn Game.enact(edit self, decree: Decree) fails Refusal {
 
   proof decree_never_hastens_the_nap(decree, level, @palace, next)
   delay = Int(Schedule(next).end) - Schedule(@palace).end
+  statute = Statute { decree, day, level, price, delay }
+  prove if decree is :red_tape(chore, need) {
+    @palace.network.follows(need, need) and not @palace.needs(chore).has(need)
+  }
+
+  proof decree_is_accounted_for(@month, @palace, next, @statutes, @diary, statute)
   @cookies -= price
-  @statutes.push(Statute { decree, day, level, price, delay })
+  @statutes.push(statute)
   @drafts.push(replace(edit @palace, next))
 }
 
