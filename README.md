@@ -8,7 +8,7 @@ Pick a chore on the timeline, where the longest chain is gold, and spend cookies
 - **An office** adds paperwork to its whole wing, which no number of servants can hurry.
 - **Red tape** makes it wait for another chore, which you then pick on the timeline.
 
-Then refuse to nap, collect a cookie a minute, and see what Nanny does overnight. Repeal refunds the day's decrees one at a time. The month is saved in the browser, and "How to play" lists the keys.
+Then refuse to nap, collect a cookie a minute, and see what Nanny and the Queen do overnight. Repeal refunds the day's decrees one at a time. The month is saved in the browser, and "How to play" lists the keys.
 
 It's written in Stet, whose pages are experimental. It has only been tried in Chromium, and these commands need Node 22.15 or later.
 
@@ -47,22 +47,26 @@ In every month but January, the Queen comes on the nights of days 5, 10, 15, 20 
 
 | Rule | In site/src |
 |-|-|
-| A month starts with the work, crews and prerequisites that chores.stet lists. A crew shares a chore's work evenly, and none of its paperwork. | palace.stet, game.stet |
+| January starts with the work and crews that chores.stet lists, and each later month takes them from one row further down. The prerequisites are the same in all. A crew shares a chore's work evenly, and none of its paperwork. | months.stet, palace.stet, game.stet |
 | No chore starts before its prerequisites finish. Each starts as soon as they have, and the nap begins as the last one ends. | schedule.stet |
 | The afternoon is exactly as long as its longest chain of chores. | longest_chain.stet |
 | A chore that overruns delays the nap by just what its time to spare can't make up. It has no time to spare just when it's on a longest chain. | time_to_spare.stet |
 | Chores never wait in a circle. | network.stet |
-| A decree is accepted just when the month isn't over, the jar can pay, and it isn't a fourth fuss or office, a circle or a wait that's already there. A refusal changes nothing and gives a true reason, with the real circle or the exact shortfall. | game.stet |
+| A decree is accepted just when the month isn't over, the jar can pay, and it isn't a fourth fuss or office, a tape that the Queen has cut, a circle or a wait that's already there. A refusal changes nothing and gives a true reason, with the real circle or the exact shortfall. A cut tape doesn't count toward the next one's price. | game.stet |
 | A fuss adds its work to its own chore, an office adds paperwork to its own wing, and red tape adds its one wait. Nothing else in the palace changes, and the nap never comes sooner. The statute book records the decree, its day, its price and its delay. | decrees.stet, game.stet |
 | A decree that's bought has the price, the schedule and the delay that were quoted for it. | offer.stet |
 | Repealing a decree puts back the whole game as it was. Today's decrees can be repealed, latest first. An earlier day's can't, and the diary is never rewritten. | game.stet |
+| The Queen cuts on just the nights of days 5, 10, 15, 20 and 25, never in January and never after supper. Her next visit is the first of those days that's left. | queen.stet, game.stet |
+| Of all the red tape in the palace, she cuts the one whose loss saves the most time, and none only if none would save any. Of equals, she cuts the first on her list. That the list has the oldest first is only tested. | queen.stet, game.stet |
+| Her cut lifts that one wait, which is never one that the month began with. It changes nothing else in the palace, the jar or the statute book. | queen.stet, game.stet |
 | Nanny may make any move that leaves both crews with one to four servants. Of those, hers saves the most time, and she finds none only if none would save any. Of equal moves, she takes the servant with the most time to spare. | nanny.stet |
-| Each night but the last makes that move, which shifts one servant and changes nothing else. The diary has the afternoon's length to the second, the move that was made and the time that it saved, all as they were forecast. | game.stet |
+| Each night but the last makes that move, chosen in the palace as cut, which shifts one servant and changes nothing else. The diary has the afternoon's length to the second, the cut and the move that were made and the time that each saved, all as they were forecast. | game.stet |
 | An afternoon earns the whole minutes until its last chore ends. The month is won on the first that lasts until supper, and otherwise ends on its last day. | game.stet |
 | The jar holds the first 50 cookies, plus all that was earned, less all that was spent, and is never in debt. | game.stet |
-| The palace is always the first day's, changed by the decrees in the statute book and the moves in the diary, and by nothing else. | books.stet, game.stet |
-| Loading any save comes to an end, in a game that keeps all of these rules. | saving.stet |
-| The page starts a month over only after it has asked, and the player has said yes. | app.stet |
+| The palace is always the first day's, changed by the decrees in the statute book and the cuts and moves in the diary, and by nothing else. A game never changes its month. | books.stet, game.stet |
+| Loading any save comes to an end, in a game of the save's month that keeps all of these rules. | saving.stet |
+| A win is added to its own month's list of suppers, and to no other's. | saving.stet |
+| The page starts a month over only after its question has been answered yes, and starts the month that was then chosen. Which buttons give those answers is only tested. | app.stet, new_month.stet |
 
 The rules' code is also proved never to panic or overflow. The proofs assume that memory and time don't run out.
 
@@ -75,20 +79,23 @@ Apart from the last, which relies on Stet's experimental model of a page, they s
 
 ## What's only tested
 
-- The numbers: each chore's work, crew and prerequisites, what each decree costs and how many minutes it adds, which wing is half price, the first 50 cookies, the limits of three decrees and four servants, the 30 days and the hour of supper.
+- The numbers: each chore's work, crew and prerequisites, what each decree costs and how many minutes it adds, which wing is half price, the first 50 cookies, the limits of three decrees and four servants, the 30 days, the order of the months and the hour of supper.
 - That a game loads as it was saved, for short and long months, and what becomes of a damaged save or of two tabs at once. The proof about loading would allow any decree to be dropped.
 - That old saves still load as they were played. site/src/golden has two long months, with every price, afternoon and move in them, and the chores that they start from. A save is replayed through the rules, so if old_saves.tests fails, the change would alter a month that a player has saved.
-- The balance. A simple bargain hunter wins with a week or more to spare. It loses without red tape, and so do three random players.
+- That every month can be won. A simple bargain hunter wins January on day 18, and the others on days 24 to 29. golden/year.txt has each afternoon and cut of those eleven months, which old_saves.tests holds them to. In January it loses without red tape, and so do three random players.
+- Which month is suggested next, which supper is shown as the earliest, and the day that the statute book gives for a cut.
 - All that the page shows and does, such as drawing in gold the chores that have no time to spare. Page tests read back its figures and drawings, and win a whole month by clicking. The artwork was checked only by eye.
 - That the timeline outlines only a decree that the desk is offering, that Tab reaches every tooltip, and that nothing covers the chore that has the focus in a narrow window.
+- That the pin covers none of the ruler's labels, and that the red tape's prompt covers no row in a wide window. In a narrow one it floats at the foot, and the rows scroll clear of it.
 
 ## The code
 
-The rules are the files in the table but app.stet, with chores.stet, and have no vars or views. reign.stet holds the game and its clock, drafting.stet holds what's on the King's desk, and the views begin at app.stet.
+The rules are the files in the table but app.stet and new_month.stet, with chores.stet, and have no vars or views. reign.stet holds the game and its clock, drafting.stet holds what's on the King's desk, and the views begin at app.stet.
 
 The page uses Stet's look, icons, dialogs, tabs, toasts, tooltips and shortcuts. It leaves out these parts:
 
 - extra/data_table, since the timeline is a drawing with lines between its rows, which can't be sorted or paged, and the statute book is a numbered list of sentences.
-- widgets/combobox and menus, since a chore is picked on the timeline, where its chain can be seen.
+- widgets/combobox and menus, since a chore is picked on the timeline, where its chain can be seen, and the twelve months are all shown at once with their suppers.
+- The dialogs' ready-made `confirm`, since it can't hold the choice of a month. The question is drawn in their AlertDialog.
 - extra/zoomable and panes, since the timeline rescales itself to fit.
 - extra/undo, since a repeal is one of the game's rules, has no redo, and has to outlast a reload.

@@ -149,6 +149,13 @@ test "a save that can't be read starts a new month" with test_tabs {
   expect read(tab, "#day, #cookies") == "1 of 30 | 50"
 }
 
+test "a save with an impossible month shows January's first day, under the notice" with test_tabs {
+  tab = open_tab("/")
+  tab.store(:local, "reign", `{"month":"smarch","days_played":4}`)
+  tab.reload()
+  expect read(tab, "#month, #day") == "January | 1 of 30" and tab.count(css(".damaged")) == 1
+}
+
 test "a won month that no longer adds up isn't passed off as the one that was saved"
     with test_tabs {
   // The second day's decrees can't be paid for on the first.
