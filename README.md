@@ -24,10 +24,20 @@ In every month but January, the Queen comes on the nights of days 5, 10, 15, 20 
 
 - She cuts the one red tape whose loss would bring the nap forward most, and of equals the oldest. If no cut would save time, she cuts none.
 - The afternoon's cookies are earned first. Then she cuts, and then Nanny chooses her move, in the palace as cut.
-- There's no refund. The tape stays in the statute book, struck through, and that chore can't be taped to wait for the same one again that month.
+- There's no refund. The tape stays in the statute book, struck through, and can't be bought again that month. Only a tantrum brings it back.
 - Otherwise a cut tape is gone. It isn't drawn, and doesn't count toward circles, existing waits or the next tape's price.
 
 **A month's numbers must never change once released,** since a save has only its month and what the player did, and is replayed through the rules. A save or a record that names no month is January's.
+
+## The tantrum
+
+Once a month, on a morning, the King may throw a tantrum that puts back any one tape that the Queen has cut. It's free, and the page first says how much later it would make the nap. The Today page says when it's unused and a tape lies cut. The Tantrum page lists the cut tapes, or says why there's no tantrum to be had, as in January.
+
+- The tape is the same tape as before. It's drawn, counts toward the next tape's price, and keeps its first age for the Queen's ties. If she cuts it again, it's gone for the month.
+- Its line in the statute book gives the days of each cut and of the tantrum, and is struck through only while it lies cut. A tantrum isn't a decree, and isn't counted as one.
+- Repeal takes it back that morning, in its turn among the day's decrees, and it can then be thrown again. It's saved with the month, and a save that names none still has its tantrum.
+- **A tantrum can't close a circle.** If tape that was bought since the cut runs the other way, that pick is refused and the tantrum stays unused. The rule that chores never wait in a circle outranks "any one tape".
+- A tape whose chore now waits for the other anyway, through other chores, can still be put back, though it couldn't be bought. It gains nothing that day, but may once the Queen has cut another.
 
 ## Where the brief was silent
 
