@@ -4,7 +4,7 @@ import ./advice { advice }
 import ./drafting
 import ./help { Help }
 import ./new_month { NewMonthQuestion }
-import ./red_tape { CircleRefusal, TapePrompt }
+import ./red_tape { CircleRefusal }
 import ./reign
 import ./reports { Announcer }
 import ./scene { Scene }
@@ -31,7 +31,6 @@ view Page() {
       <Timeline/>
       <Sidebar/>
     </main>
-    if drafting.is_holding_tape { <TapePrompt/> }
     if drafting.refused_circle is some(chain) { <CircleRefusal chain={chain}/> }
     <Announcer/>
     <NewMonthQuestion/>

@@ -3,17 +3,42 @@ import test_tabs { css, open_tab, wait }
 
 with test_tabs
 
-test "in a wide window, the red tape's prompt covers no row, wherever the page is scrolled" {
+test "in a wide window, the red tape's prompt keeps to a gap in the status bar, however scrolled" {
   set_time_limit(2m)
   tab = open_tab("/")
   (width, height) = each((1280, 720), (1280, 800), (960, 700), (1920, 900))
   tab.resize(width, height)
+  tab.store(:local, "reign", `{"month":"september","days_played":24}`)
   tab.click("Light the night-light")
+  bar_height = tab.bounding_box(css(".status-bar")).height
   tab.press("t")
-  prompt = tab.bounding_box(css(".prompt"))
-  timeline = tab.bounding_box(css(".timeline"))
-  expect timeline.x + timeline.width <= prompt.x and prompt.x + prompt.width <= F64(width)
-  expect prompt.y + prompt.height <= F64(height)
+  for row in ["Hush the peacocks", "Taste the milk"] {
+    tab.focus(row)
+    prompt = tab.bounding_box(css(".prompt"))
+    bar = tab.bounding_box(css(".status-bar"))
+    expect bar.height == bar_height and 0.0 <= bar.y and bar.y + bar.height <= F64(height)
+    expect bar.y <= prompt.y and prompt.y + prompt.height <= bar.y + bar.height
+    expect 0.0 <= prompt.x and prompt.x + prompt.width <= F64(width)
+    others = tab.bounding_boxes(css("#day, #cookies, #nap, .repeal, #advance, :focus"))
+    expect others.count(other => other.overlaps(prompt)) == 0
+  }
+}
+
+const queens_morning = `{"month":"february","days_played":9,"decrees":[`
+  + `{"day":2,"decree":{"red_tape":["light_stove","draw_curtains"]}},`
+  + `{"day":6,"decree":{"red_tape":["light_stove","evict_monsters"]}}]}`
+
+test "at 1280 by 800, the Queen's forecast can be read while the red tape is held" {
+  set_time_limit(2m)
+  tab = open_tab("/")
+  tab.resize(1280, 800)
+  tab.store(:local, "reign", queens_morning)
+  tab.click("Draw the curtains")
+  tab.press("t")
+  expect tab.has_text(css(".threat"), "The Queen comes tonight.")
+  threat = tab.bounding_box(css(".threat"))
+  expect not tab.bounding_box(css(".prompt")).overlaps(threat)
+  expect tab.bounding_box(css("#palace")).y == 0.0 and threat.y + threat.height <= 800.0
 }
 
 const won_month: Str = embed "golden/won_month.json"

@@ -32,9 +32,20 @@
   font-weight: 700;
 }
 
-/* Where the King's papers are beside the timeline, the prompt keeps to their column. */
+/* In a wide window it takes the middle of the status bar, where it can cover nothing. */
 @media (width >= 60rem) {
-  .prompt { inset-inline: auto max(1rem, 50% - 43rem); justify-content: space-between; width: 23.5rem }
+  .prompt {
+    position: static;
+    flex: 1;
+    gap: 0.5rem;
+    justify-content: space-between;
+    height: 2.5rem;
+    padding: 0 0.4rem 0 0.7rem;
+    border-radius: 8px;
+    box-shadow: none;
+    font-size: clamp(0.75rem, 1.2vw, 1rem);
+    line-height: 1.15;
+  }
 }
 
 .circle { position: relative; padding-left: 2.2rem; line-height: 1.7rem; list-style: none }

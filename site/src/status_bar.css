@@ -35,6 +35,10 @@ progress::-moz-progress-bar { background: var(--gold) }
 #advance:hover { background: #ffd163 }
 button:focus-visible { outline: 2px solid white; outline-offset: 2px }
 
+@media (width >= 60rem) {
+  .prompting progress, .prompting .supper { display: none }
+}
+
 @media (width < 60rem) {
   .buttons { width: 19rem }
 }

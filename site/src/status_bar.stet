@@ -1,12 +1,14 @@
 // The date, the cookie jar and the hour of the nap.
 import icons { Icon }
+import ./drafting
 import ./game { days_in_month, supper }
 import ./new_month
+import ./red_tape { TapePrompt }
 import ./reign
 import ./words { clock_face }
 
 pub view StatusBar() {
-  <div class="status-bar">
+  <div class="status-bar" class.prompting={drafting.is_holding_tape}>
     <dl>
       <div>
         <dt id="month">{reign.game.month.title}</dt>
@@ -23,7 +25,8 @@ pub view StatusBar() {
       </div>
     </dl>
     <progress aria-label="The way to supper" max={supper} value={reign.schedule.end}></progress>
-    <dl><div><dt>"Supper"</dt><dd>{clock_face(supper)}</dd></div></dl>
+    <dl class="supper"><div><dt>"Supper"</dt><dd>{clock_face(supper)}</dd></div></dl>
+    if drafting.is_holding_tape { <TapePrompt/> }
     <div class="buttons">
       <button class="repeal" disabled={not reign.can_repeal} on.click={reign.repeal()}>
         <Icon name={icons.undo_2}/>"Repeal"
