@@ -1,4 +1,4 @@
-// The statute book and the diary, which between them account for everything in the palace.
+// The statute book, the diary and the tantrum, which account for everything in the palace.
 must not panic
 
 import ./chores { Chore, customary_needs }
@@ -25,18 +25,29 @@ pub fn Entry.earnings(self) -> Int {
   @end / 60
 }
 
-pub fn is_cut(diary: [Entry], tape: Tape) -> Bool {
-  diary.any(entry => entry.cut is some(cut) and cut.tape == tape)
+pub fn Entry.cuts(self, tape: Tape) -> Bool { @cut is some(cut) and cut.tape == tape }
+
+// It put `tape` back on the morning of `day`, when the statute book had `turn` lines.
+pub data Tantrum { tape: Tape, day: Size, turn: Size }
+
+pub fn is_cut(diary: [Entry], tantrum: Tantrum?, tape: Tape) -> Bool {
+  // The Queen has cut it, and no tantrum on a later day has put it back.
+  claim result == any i in 0..diary.size {
+    diary[i].cuts(tape) and not (tantrum is some(thrown) and thrown.tape == tape and thrown.day > i + 1)
+  }
+
+  last = diary.find_last_where(entry => entry.cuts(tape)) else return false
+  not (tantrum is some(thrown) and thrown.tape == tape and thrown.day > last + 1)
 }
 
 pub fn day_of_cut(diary: [Entry], tape: Tape) -> Int? {
   diary.find_where(entry => entry.cut is some(cut) and cut.tape == tape).map(i => i + 1)
 }
 
-// The red tape that the Queen hasn't cut, oldest first.
-pub fn standing_tapes(statutes: [Statute], diary: [Entry]) -> List<Tape> {
+// The red tape that doesn't lie cut, oldest first.
+pub fn standing_tapes(statutes: [Statute], diary: [Entry], tantrum: Tantrum?) -> List<Tape> {
   claim every tape: Tape {
-    result.has(tape) == uncut_needs(statutes, diary, tape.chore).has(tape.need)
+    result.has(tape) == uncut_needs(statutes, diary, tantrum, tape.chore).has(tape.need)
   }
 
   tapes = statutes.filter_map(statute => statute.tape())
@@ -44,19 +55,39 @@ pub fn standing_tapes(statutes: [Statute], diary: [Entry]) -> List<Tape> {
     tapes.has(tape) == taped_needs(statutes, tape.chore).has(tape.need)
   }
 
-  tapes.filter(tape => not is_cut(diary, tape))
+  tapes.filter(tape => not is_cut(diary, tantrum, tape))
+}
+
+// All that a chore waits for, with the customary waits first, and then the oldest tape.
+pub fn needs_on_the_books(
+  statutes: [Statute],
+  diary: [Entry],
+  tantrum: Tantrum?,
+  chore: Chore,
+) -> List<Chore> {
+  claim result == customary_needs(chore) + uncut_needs(statutes, diary, tantrum, chore)
+
+  var needs = customary_needs(chore)
+  for statute in statutes {
+    tape = statute.tape() else continue
+    if tape.chore == chore and not is_cut(diary, tantrum, tape) { needs.push(tape.need) }
+  }
+
+  needs
 }
 
 pub spec fn times_decreed(statutes: [Statute], decree: Decree) -> Int {
   statutes.count(statute => statute.decree == decree)
 }
 
-// The palace is the month's first, changed by these decrees, cuts and moves and by nothing else.
+// The palace is the month's first, changed by these decrees, cuts and moves, by this tantrum and by
+// nothing else.
 pub spec fn is_accounted_for(
   month: Month,
   palace: Palace,
   statutes: [Statute],
   diary: [Entry],
+  tantrum: Tantrum?,
 ) -> Bool {
   every chore: Chore {
     fusses = times_decreed(statutes, :fuss(chore))
@@ -69,7 +100,7 @@ pub spec fn is_accounted_for(
       and job.paperwork == offices * office_paperwork
       and job.crew == row.first_crew + diary.sum(entry => servants_gained(entry, chore))
       and (every need in taped_needs(statutes, chore) { not customary_needs(chore).has(need) })
-      and palace.needs(chore) == customary_needs(chore) + uncut_needs(statutes, diary, chore)
+      and palace.needs(chore) == customary_needs(chore) + uncut_needs(statutes, diary, tantrum, chore)
   }
 }
 
@@ -77,8 +108,8 @@ spec fn taped_needs(statutes: [Statute], chore: Chore) -> [Chore] {
   statutes.flat_map(statute => statute.decree.new_needs(chore))
 }
 
-pub spec fn uncut_needs(statutes: [Statute], diary: [Entry], chore: Chore) -> [Chore] {
-  taped_needs(statutes, chore).filter(need => not is_cut(diary, Tape { chore, need }))
+pub spec fn uncut_needs(statutes: [Statute], diary: [Entry], tantrum: Tantrum?, chore: Chore) -> [Chore] {
+  taped_needs(statutes, chore).filter(need => not is_cut(diary, tantrum, Tape { chore, need }))
 }
 
 // A decree that the rules allow keeps the books true, once it's written in them.
@@ -88,30 +119,33 @@ pub proof fn decree_is_accounted_for(
   after: Palace,
   statutes: [Statute],
   diary: [Entry],
+  tantrum: Tantrum?,
   statute: Statute,
 ) {
-  require is_accounted_for(month, before, statutes, diary)
+  require is_accounted_for(month, before, statutes, diary, tantrum)
   require statute.decree.is_carried_out(statute.level, before, after)
   require if statute.decree is :red_tape(chore, need) {
-    not before.needs(chore).has(need) and not is_cut(diary, Tape { chore, need })
+    not before.needs(chore).has(need) and not is_cut(diary, tantrum, Tape { chore, need })
   } else {
     statute.level == times_decreed(statutes, statute.decree) < top_level
   }
 
-  claim is_accounted_for(month, after, statutes + [statute], diary)
+  claim is_accounted_for(month, after, statutes + [statute], diary, tantrum)
 }
 
 // A night's entry takes the tape that was cut off the books, and no other.
 pub proof fn night_lifts_only_its_cut(
   statutes: [Statute],
   diary: [Entry],
+  tantrum: Tantrum?,
   entry: Entry,
   chore: Chore,
 ) {
   require diary.size < Size.max_items()
+  require if tantrum is some(thrown) { thrown.day <= diary.size + 1 }
 
-  spec before = uncut_needs(statutes, diary, chore)
-  spec after = uncut_needs(statutes, diary + [entry], chore)
+  spec before = uncut_needs(statutes, diary, tantrum, chore)
+  spec after = uncut_needs(statutes, diary + [entry], tantrum, chore)
   claim if entry.cut is some(cut) and cut.tape.chore == chore {
     after == before.filter(need => need != cut.tape.need)
   } else {

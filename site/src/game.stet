@@ -2,8 +2,8 @@
 must not panic
 
 import ./books {
-  Entry, Statute, decree_is_accounted_for, is_accounted_for, is_cut, night_lifts_only_its_cut,
-  standing_tapes, times_decreed, uncut_needs,
+  Entry, Statute, Tantrum, decree_is_accounted_for, is_accounted_for, is_cut, needs_on_the_books,
+  night_lifts_only_its_cut, standing_tapes, times_decreed, uncut_needs,
 }
 import ./chores { Chore, customary_needs }
 import ./decrees { Decree, Level, decree_never_hastens_the_nap, top_level }
@@ -30,14 +30,19 @@ pub type Refusal =
   | no_more_room
   | too_dear(shortfall: Int)
 
-// `drafts` has the palace as it was before each of today's decrees.
+pub type TantrumRefusal = month_over | used | not_cut | circular(chain: List<Chore>)
+
+// `drafts` has the palace as it was before each of today's decrees, and `before_tantrum` as it was
+// before a tantrum that was thrown today.
 pub type Game {
   pub readonly month: Month,
   pub readonly palace: Palace,
   pub readonly cookies: Int = first_cookies,
   pub readonly statutes: List<Statute> = [],
   pub readonly diary: List<Entry> = [],
+  pub readonly tantrum: Tantrum? = none,
   drafts: List<Palace> = [],
+  before_tantrum: Palace? = none,
 }
   // The King is never in debt, and no cookie comes from nowhere or goes missing.
   claim @cookies >= 0
@@ -52,9 +57,22 @@ pub type Game {
   claim @statutes.size <= most_cookies
 
   // Nothing happens to the palace that isn't in the books, and a repeal keeps that true.
-  claim is_accounted_for(@month, @palace, @statutes, @diary)
+  claim is_accounted_for(@month, @palace, @statutes, @diary, @tantrum)
   claim every i in 0..@drafts.size {
-    is_accounted_for(@month, @drafts[i], @statutes[..@statutes.size - @drafts.size + i], @diary)
+    lines = @statutes.size - @drafts.size + i
+    tantrum = if @tantrum is some(thrown) and thrown.turn <= lines { @tantrum } else { none }
+    is_accounted_for(@month, @drafts[i], @statutes[..lines], @diary, tantrum)
+  }
+
+  // Only today's tantrum can be taken back, and it has its turn among today's decrees.
+  claim if @before_tantrum is some(palace) {
+    @tantrum is some(thrown)
+      and not @is_over()
+      and thrown.day == @diary.size + 1
+      and @statutes.size - @drafts.size <= thrown.turn <= @statutes.size
+      and is_accounted_for(@month, palace, @statutes[..thrown.turn], @diary, none)
+  } else if @tantrum is some(thrown) {
+    thrown.day <= @diary.size and thrown.turn <= @statutes.size - @drafts.size
   }
 
   // The Queen cuts only on her own nights, so never in January, and never after supper.
@@ -80,9 +98,16 @@ pub type Game {
       and @statutes.starts_with((old self).statutes[..sealed])
   }
 
+  // A tantrum never gives way to another. It can only be taken back, and only on its own morning.
+  claim every method {
+    if (old self).tantrum is some(thrown) {
+      @tantrum == thrown or (@tantrum is none and thrown.day == @diary.size + 1)
+    }
+  }
+
 pub fn Game.new(month: Month) -> Game {
   claim result.month == month and identical(result.palace, Palace(month))
-  claim result.statutes.is_empty() and result.diary.is_empty()
+  claim result.statutes.is_empty() and result.diary.is_empty() and result.tantrum is none
 
   Game { month, palace: Palace(month) }
 }
@@ -105,17 +130,19 @@ pub fn Game.tapes(self) -> List<Tape> {
         and not customary_needs(tape.chore).has(tape.need))
   }
 
-  standing_tapes(@statutes, @diary)
+  standing_tapes(@statutes, @diary, @tantrum)
 }
 
-// The Queen has cut this very tape.
+// This very tape lies cut.
 pub fn Game.forbids(self, decree: Decree) -> Bool {
-  decree is :red_tape(chore, need) and is_cut(@diary, Tape { chore, need })
+  decree is :red_tape(chore, need) and is_cut(@diary, @tantrum, Tape { chore, need })
 }
 
 pub fn Game.level(self, decree: Decree) -> Level {
   claim if decree is :red_tape(_, _) {
-    result == @statutes.count(statute => statute.tape() is some(tape) and not is_cut(@diary, tape))
+    result == @statutes.count(
+      statute => statute.tape() is some(tape) and not is_cut(@diary, @tantrum, tape)
+    )
   } else {
     result == times_decreed(@statutes, decree)
   }
@@ -191,6 +218,7 @@ pub fn Game.enact(edit self, decree: Decree) fails Refusal {
     decree.is_carried_out(before.level(decree), before.palace, @palace)
       and @cookies == before.cookies - cost
       and identical(@diary, before.diary)
+      and @tantrum == before.tantrum
   }
 
   // The statute book gains one line, which says what was done.
@@ -225,24 +253,64 @@ pub fn Game.enact(edit self, decree: Decree) fails Refusal {
     @palace.network.follows(need, need) and not @palace.needs(chore).has(need)
   }
 
-  proof decree_is_accounted_for(@month, @palace, next, @statutes, @diary, statute)
+  proof decree_is_accounted_for(@month, @palace, next, @statutes, @diary, @tantrum, statute)
   @cookies -= price
   @statutes.push(statute)
   @drafts.push(replace(edit @palace, next))
 }
 
-pub fn Game.can_repeal(self) -> Bool {
-  claim result == (@statutes.last() is some(statute) and statute.day > @diary.size)
+// What a tantrum for this tape would do to the palace.
+pub fn Game.preview_tantrum(self, tape: Tape) -> Palace fails TantrumRefusal {
+  if @is_over() { fail TantrumRefusal.month_over }
+  if @tantrum is not none { fail TantrumRefusal.used }
+  if not is_cut(@diary, none, tape) { fail TantrumRefusal.not_cut }
+  var next = @palace
+  next.network.link(tape.chore, tape.need) catch circle {
+    fail TantrumRefusal.circular(circle.chain)
+  }
 
-  not @drafts.is_empty()
+  // The tape goes back to its old place among the chore's waits.
+  next.network.reorder(
+    tape.chore,
+    needs_on_the_books(@statutes, @diary, @tantrum_for(tape), tape.chore),
+  )
+  next
 }
 
-// Takes back the latest of today's decrees, for a full refund.
+fn Game.tantrum_for(self, tape: Tape) -> Tantrum {
+  Tantrum { tape, day: @day(), turn: @statutes.size }
+}
+
+pub fn Game.throw_tantrum(edit self, tape: Tape) fails TantrumRefusal {
+  next = @preview_tantrum(tape)
+  @tantrum = @tantrum_for(tape)
+  @before_tantrum = replace(edit @palace, next)
+}
+
+pub fn Game.can_repeal(self) -> Bool {
+  claim result
+    == ((@statutes.last() is some(statute) and statute.day > @diary.size)
+      or (@tantrum is some(thrown) and thrown.day > @diary.size))
+
+  not @drafts.is_empty() or @before_tantrum is not none
+}
+
+// Takes back the latest thing that was done today: the tantrum, or a decree for a full refund.
 pub fn Game.repeal(edit self) {
   spec before = old self
-  claim if before.can_repeal() and before.statutes.last() is some(statute) {
+  claim if before.tantrum is some(thrown)
+      and thrown.day > before.diary.size
+      and thrown.turn == before.statutes.size {
+    @tantrum is none
+      and identical(some(@palace), before.before_tantrum)
+      and @statutes == before.statutes
+      and @cookies == before.cookies
+      and identical(@diary, before.diary)
+      and identical(@drafts, before.drafts)
+  } else if before.can_repeal() and before.statutes.last() is some(statute) {
     @statutes + [statute] == before.statutes
       and @cookies == before.cookies + statute.price
+      and @tantrum == before.tantrum
       and identical(@diary, before.diary)
       and identical(@drafts + [@palace], before.drafts)
   } else {
@@ -250,6 +318,12 @@ pub fn Game.repeal(edit self) {
   }
 
   proof funds_are_limited(self)
+  if @tantrum?.turn == @statutes.size and @before_tantrum.take() is some(palace) {
+    @palace = palace
+    @tantrum = none
+    return
+  }
+
   @palace = @drafts.pop() else return
   statute = @statutes.pop() else panic("each draft has a statute")
   @cookies += statute.price
@@ -332,7 +406,7 @@ pub fn Game.play_day(edit self) {
 
   claim @is_won() == (Schedule(before).end >= supper)
   claim @is_over() == (@is_won() or old @day() == days_in_month)
-  claim identical(@statutes, old @statutes) and not @can_repeal()
+  claim identical(@statutes, old @statutes) and @tantrum == old @tantrum and not @can_repeal()
 
   proof funds_are_limited(self)
   entry = @forecast()
@@ -343,10 +417,11 @@ pub fn Game.play_day(edit self) {
   @cookies += entry.earnings()
   @diary.push(entry)
   @drafts.clear()
+  @before_tantrum = none
   prove every chore: Chore {
-    @palace.needs(chore) == customary_needs(chore) + uncut_needs(@statutes, @diary, chore)
+    @palace.needs(chore) == customary_needs(chore) + uncut_needs(@statutes, @diary, @tantrum, chore)
   } by {
-    night_lifts_only_its_cut(@statutes, diary, entry, chore)
+    night_lifts_only_its_cut(@statutes, diary, @tantrum, entry, chore)
   }
 }
 

@@ -173,3 +173,102 @@ test "she doesn't come after an afternoon that wins the month" {
   game.play_day()
   expect game.is_won() and game.diary[4].cut is none and game.tapes() == [stove_tape]
 }
+
+const monsters_tape = Tape { chore: :light_stove, need: :evict_monsters }
+
+// It's February, and the Queen cut the stove's tape on day 5.
+fn with_cut_stove(day: Int) -> Game {
+  var game = with_taped_stove(:february)
+  for _ in 5..day { game.play_day() }
+  game
+}
+
+test "a tantrum puts a cut tape back for nothing, and it counts toward the next one's price" {
+  expect with_taped_stove(:february).preview_tantrum(stove_tape) fails TantrumRefusal.not_cut
+  var game = with_cut_stove(6)
+  expect game.throw_tantrum(monsters_tape) fails TantrumRefusal.not_cut
+  game.throw_tantrum(stove_tape)
+  expect figures(game) == "day 6, 203 cookies, nap at 1:49" and next_tape_price(game) == 200
+  expect game.threatened_cut() == Cut { tape: stove_tape, saved: 23 * 60 }
+  expect game.statutes == with_cut_stove(6).statutes
+  expect game.enact(:red_tape(:light_stove, :draw_curtains)) fails Refusal.already_waits
+  expect game.enact(:red_tape(:draw_curtains, :light_stove)) fails Refusal.circular(_)
+}
+
+test "a tantrum is repealed in its turn, between the day's decrees" {
+  var game = with_cut_stove(6), earlier = List<Game>()
+  for step in 0..3 {
+    earlier.push(game)
+    if step == 1 { game.throw_tantrum(stove_tape) } else { game.enact(:fuss(:light_stove)) }
+  }
+
+  for before in reverse earlier {
+    game.repeal()
+    expect game == before
+  }
+
+  expect not game.can_repeal()
+}
+
+test "a tantrum that's kept can't be repealed, and a second cut is for good" {
+  var game = with_cut_stove(6)
+  game.throw_tantrum(stove_tape)
+  game.play_day()
+  game.repeal()
+  expect figures(game) == "day 7, 252 cookies, nap at 1:44" and not game.can_repeal()
+  for _ in 7..10 { game.play_day() }
+  expect figures(game) == "day 10, 378 cookies, nap at 1:39"
+  game.play_day()
+  expect game.diary[9].cut == Cut { tape: stove_tape, saved: 6 * 60 }
+  expect figures(game) == "day 11, 417 cookies, nap at 1:29" and next_tape_price(game) == 80
+  expect game.throw_tantrum(stove_tape) fails TantrumRefusal.used
+  expect game.enact(:red_tape(:light_stove, :draw_curtains)) fails Refusal.cut_by_queen
+}
+
+test "a tape that's put back keeps its first age for the Queen's ties" {
+  var game = with_cut_stove(10)
+  expect game.cookies == 304
+  game.enact(:red_tape(:gather_down, :sing_lullaby))
+  game.throw_tantrum(stove_tape)
+  expect figures(game) == "day 10, 224 cookies, nap at 2:12" and next_tape_price(game) == 360
+  expect game.tapes().map(tape => queen.time_saved(game.palace, tape)) == [1410, 1410]
+  game.play_day()
+  expect game.diary[9].cut?.tape == stove_tape and game.tapes().size == 1
+  expect figures(game) == "day 11, 296 cookies, nap at 1:46"
+}
+
+test "a tape that's put back has its old place among its chore's waits" {
+  var game = with_cut_stove(6)
+  game.enact(:red_tape(:light_stove, :evict_monsters))
+  game.throw_tantrum(stove_tape)
+  expect game.palace.needs(:light_stove) == [:draw_curtains, :evict_monsters]
+}
+
+test "a tantrum that would close a circle is refused, and is still unused" {
+  var game = with_cut_stove(6)
+  game.enact(:red_tape(:evict_monsters, :light_stove))
+  before = game
+  expect game.throw_tantrum(stove_tape) fails TantrumRefusal.circular([
+    :light_stove, :evict_monsters, :draw_curtains,
+  ])
+  expect game == before
+  game.repeal()
+  expect game.throw_tantrum(stove_tape) succeeds
+}
+
+test "a tape can be put back though its chore now waits for the other anyway" {
+  var game = with_cut_stove(10)
+  game.enact(:red_tape(:light_stove, :find_sock))
+  game.enact(:red_tape(:find_sock, :draw_curtains))
+  before = figures(game)
+  game.throw_tantrum(stove_tape)
+  expect figures(game) == before and game.tapes().size == 3
+}
+
+test "there's no tantrum in January, or once the month is over" {
+  var january = with_taped_stove(:january)
+  january.play_day()
+  expect january.throw_tantrum(stove_tape) fails TantrumRefusal.not_cut
+  expect with_cut_stove(30).preview_tantrum(stove_tape) succeeds
+  expect with_cut_stove(31).preview_tantrum(stove_tape) fails TantrumRefusal.month_over
+}

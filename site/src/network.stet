@@ -160,6 +160,15 @@ pub fn Network.unlink(edit self, chore: Chore, need: Chore) {
   @prerequisites[Int(chore)].retain(other => other != need)
 }
 
+// Lists what `chore` waits for in another order.
+pub fn Network.reorder(edit self, chore: Chore, take needs: List<Chore>) {
+  proved require every need: Chore { needs.has(need) == @needs(chore).has(need) }
+  claim @needs(chore) == old needs
+  claim every other: Chore { other == chore or @needs(other) == old @needs(other) }
+
+  @prerequisites[Int(chore)] = needs
+}
+
 // Ranks in the same order with the gaps taken out, since each lift could otherwise double them.
 fn closed_up(ranks: [Int]) -> List<Rank> {
   require ranks.size == chore_count

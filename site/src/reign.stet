@@ -45,7 +45,7 @@ pub live phase: Phase = if @replayed is not none {
 }
 
 // A tape goes on the night of its cut, while `game` is still the afternoon's.
-pub fn is_gone(tape: Tape) -> Bool { is_cut(@diary, tape) }
+pub fn is_gone(tape: Tape) -> Bool { is_cut(@diary, @game.tantrum, tape) }
 
 pub fn enact(decree: Decree) fails Refusal {
   if @phase != :morning { return }
