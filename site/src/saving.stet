@@ -3,14 +3,25 @@
 must not panic
 
 import json { Json }
+import ./chores { Chore }
 import ./decrees { Decree }
 import ./game { Game, days_in_month }
 import ./months { Month }
+import ./queen { Tape }
 
 pub data SavedDecree { day: Int, decree: Decree }
 
+// `turn` is how many of the save's decrees came before it, which matters to prices and repeals.
+pub data SavedTantrum { day: Int, turn: Int, chore: Chore, need: Chore }
+
 // A save from before there were months is January's.
-pub data Save { month: Month = :january, days_played: Int = 0, decrees: List<SavedDecree> = [] }
+pub data Save {
+  month: Month = :january,
+  days_played: Int = 0,
+  decrees: List<SavedDecree> = [],
+  tantrum: SavedTantrum? = none,
+}
+
 pub Save is Json
 
 // The day on which each month that was won reached supper. `days` has January's, as it did before
@@ -36,10 +47,17 @@ pub fn Wins.add(edit self, month: Month, day: Int) {
 
 pub fn save(game: Game) -> Save {
   decrees = game.statutes.map(statute => SavedDecree { day: statute.day, decree: statute.decree })
-  Save { month: game.month, days_played: game.diary.size, decrees }
+  tantrum = game.tantrum.map(thrown => SavedTantrum {
+    day: thrown.day,
+    turn: thrown.turn,
+    chore: thrown.tape.chore,
+    need: thrown.tape.need,
+  })
+
+  Save { month: game.month, days_played: game.diary.size, decrees, tantrum }
 }
 
-// A decree that the rules refuse is left out.
+// A decree or a tantrum that the rules refuse is left out.
 pub fn Save.load(self) -> Game {
   // No save, however it was made, hangs the page or plays an afternoon that it doesn't list.
   claim terminates
@@ -51,15 +69,24 @@ pub fn Save.load(self) -> Game {
   while not game.is_over() {
     decreases days_in_month - game.diary.size
 
-    for saved in @decrees {
+    for i, saved in @decrees {
+      if @tantrum?.turn == i { @replay_tantrum(edit game) }
       if saved.day == game.day() {
         game.enact(saved.decree) catch _ { continue }
       }
     }
 
+    // This is its turn if no decree came after it.
+    @replay_tantrum(edit game)
     if game.diary.size >= @days_played { break }
     game.play_day()
   }
 
   game
+}
+
+fn Save.replay_tantrum(self, edit game: Game) {
+  if @tantrum is some(saved) and saved.day == game.day() {
+    game.throw_tantrum(Tape { chore: saved.chore, need: saved.need }) catch _ { return }
+  }
 }

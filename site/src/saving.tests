@@ -44,6 +44,68 @@ test "a forged save gets no circle, no free decree and no extra days" {
   expect game.statutes.is_empty() and game.diary.size == 30
 }
 
+// The Queen cut the stove's tape on day 5. These steps are few, so that they often meet.
+const cut_stove = Save {
+  month: :february,
+  days_played: 9,
+  decrees: [SavedDecree { day: 2, decree: :red_tape(:light_stove, :draw_curtains) }],
+}
+
+const tapes = [
+  Tape { chore: :light_stove, need: :draw_curtains },
+  Tape { chore: :draw_curtains, need: :light_stove },
+  Tape { chore: :gather_down, need: :sing_lullaby },
+]
+
+type TapeIndex = Int where 0 <= it < 3
+type LateStep = fuss | buy(TapeIndex) | howl(TapeIndex) | repeal | play_day
+
+test "a game with a tantrum loads as it was saved" (steps: [LateStep; 8]) {
+  set_time_limit(2m)
+  var game = cut_stove.load()
+  for step in steps {
+    match step {
+      :fuss => game.enact(:fuss(:light_stove)) catch _ { continue }
+      :buy(i) => game.enact(:red_tape(tapes[i].chore, tapes[i].need)) catch _ { continue }
+      :howl(i) => game.throw_tantrum(tapes[i]) catch _ { continue }
+      :repeal => game.repeal()
+      :play_day => game.play_day()
+    }
+  }
+
+  expect json.decode<Save>(json.encode(save(game))).load() == game
+}
+
+// Players have saves in this form, so it mustn't change.
+const with_tantrum = `{"month":"february","days_played":9,"decrees":[`
+  + `{"day":2,"decree":{"red_tape":["light_stove","draw_curtains"]}},`
+  + `{"day":10,"decree":{"red_tape":["gather_down","sing_lullaby"]}}],`
+  + `"tantrum":{"day":10,"turn":2,"chore":"light_stove","need":"draw_curtains"}}`
+
+test "a tantrum's turn is saved, since a tape that's bought after it costs more" {
+  (turn, cookies) = each((2, 304 - 80), (1, 304 - 200))
+  text = with_tantrum.replace(`"turn":2`, "\"turn\":{turn}")
+  game = json.decode<Save>(text).load()
+  expect game.cookies == cookies and json.encode(save(game)) == text
+}
+
+test "a forged tantrum is left out, or put in a turn that it could have, under the notice"
+    with test_tabs {
+  (from, to, nap) = each(
+    (`"tantrum":{"day":10`, `"tantrum":{"day":5`, "1:49"),
+    (`"tantrum":{"day":10`, `"tantrum":{"day":11`, "1:49"),
+    (`"need":"draw_curtains"`, `"need":"evict_monsters"`, "1:49"),
+    (`"turn":2`, `"turn":-1`, "2:12"),
+    (`"turn":2`, `"turn":3`, "2:12"),
+  )
+
+  tab = open_tab("/")
+  tab.store(:local, "reign", with_tantrum)
+  expect read(tab, "#cookies, #nap") == "224 | 2:12" and tab.count(css(".damaged")) == 0
+  tab.store(:local, "reign", with_tantrum.replace(from, to))
+  expect read(tab, "#cookies, #nap") == "224 | {nap}" and tab.count(css(".damaged")) == 1
+}
+
 test "after a reload, today's decrees can still be repealed" with test_tabs {
   tab = open_tab("/")
   play_days(tab, 1)
