@@ -1,29 +1,13 @@
 // What the page shows of the Queen and her cuts.
 import json
-import test_tabs { BrowserTab, css, open_tab }
+import test_tabs { css, open_tab }
 import ./balance { winning_game }
-import ./helpers { play_days, read, start_month }
-import ./months { Month }
+import ./helpers { play_days, read, start_month, tape, with_taped_stove }
 import ./saving { Save, save }
 
 with test_tabs
 
 const stove_tape = "the tape that makes “Light the stove” wait for “Draw the curtains”"
-
-fn tape(tab: BrowserTab, chore: Str, need: Str) {
-  tab.click(chore)
-  tab.click(css("#red-tape"))
-  tab.click(need)
-}
-
-// It's the morning of day 2.
-fn with_taped_stove(month: Month) -> BrowserTab {
-  tab = open_tab("/")
-  start_month(tab, month)
-  play_days(tab, 1)
-  tape(tab, "Light the stove", "Draw the curtains")
-  tab
-}
 
 test "a tape is drawn until the night of its cut, and then only struck through in the book" {
   tab = with_taped_stove(:february)

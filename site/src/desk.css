@@ -1,4 +1,4 @@
-.desk { display: grid; gap: 0.5rem }
+.desk { display: grid; gap: 0.4rem }
 header { display: flex; flex-wrap: wrap; gap: 0.2rem 0.4rem; align-items: center }
 h2 { margin: 0 auto 0 0; font-size: 1.15rem }
 .facts { width: 100%; min-height: 2.7em; margin: 0; color: var(--faint-ink); font-size: 0.8rem; line-height: 1.35 }
@@ -19,7 +19,7 @@ h2 { margin: 0 auto 0 0; font-size: 1.15rem }
   display: grid;
   gap: 0.12rem;
   justify-content: stretch;
-  padding: 0.5rem 4.2rem 0.55rem 0.75rem;
+  padding: 0.35rem 4.2rem 0.4rem 0.75rem;
   border: 1px solid #d9c391;
   border-radius: 8px;
   background: #fff6dd;

@@ -4,12 +4,14 @@ import ./chores { Chore }
 import ./decrees { Decree }
 import ./game { Refusal }
 import ./offer { offer_for }
+import ./queen { Tape }
 import ./reign
 import ./words { cookie_count }
 
 pub table Leaf | title: Str {
   today        | "Today"
   statutes     | "Statute book"
+  tantrum      | "Tantrum"
   month        | "The month"
 }
 
@@ -74,6 +76,23 @@ pub fn seal(decree: Decree) {
 
   // After a circle, the King keeps hold of the tape to try another chore.
   if @refused_circle is none { put_down() }
+}
+
+pub fn turn_to_tantrum() {
+  put_down()
+  turn_to(:tantrum)
+  Window.focus("tantrum")
+}
+
+pub fn throw_tantrum(tape: Tape) {
+  // The Tantrum page itself gives any other reason.
+  reign.throw_tantrum(tape) catch refusal {
+    if refusal is :circular(chain) { @refused_circle = chain }
+    return
+  }
+
+  // The card that had the focus is gone.
+  turn_to_tantrum()
 }
 
 pub fn dismiss_circle() { @refused_circle = none }

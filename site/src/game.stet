@@ -133,6 +133,11 @@ pub fn Game.tapes(self) -> List<Tape> {
   standing_tapes(@statutes, @diary, @tantrum)
 }
 
+// The red tape that lies cut, oldest first.
+pub fn Game.cut_tapes(self) -> List<Tape> {
+  @statutes.filter_map(statute => statute.tape()).filter(tape => is_cut(@diary, @tantrum, tape))
+}
+
 // This very tape lies cut.
 pub fn Game.forbids(self, decree: Decree) -> Bool {
   decree is :red_tape(chore, need) and is_cut(@diary, @tantrum, Tape { chore, need })

@@ -36,7 +36,10 @@ test "at 1280 by 800, the Queen's forecast can be read while the red tape is hel
   tab.click("Draw the curtains")
   tab.press("t")
   expect tab.has_text(css(".threat"), "The Queen comes tonight.")
+
+  // The tantrum's notice comes above the forecast, and mustn't push it out of the window.
   threat = tab.bounding_box(css(".threat"))
+  expect tab.bounding_box(css(".unused")).y < threat.y
   expect not tab.bounding_box(css(".prompt")).overlaps(threat)
   expect tab.bounding_box(css("#palace")).y == 0.0 and threat.y + threat.height <= 800.0
 }

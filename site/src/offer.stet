@@ -1,9 +1,10 @@
-// What the desk says about a decree before it's bought.
+// What the desk says about a decree before it's bought, and a tantrum before it's thrown.
 must not panic
 
 import ./books { Statute }
 import ./decrees { Decree, Level }
 import ./game { Game, Refusal }
+import ./queen { Tape }
 import ./schedule { Schedule }
 
 // `schedule` is the afternoon as it would be, and `delay` is how much later its nap is.
@@ -49,4 +50,10 @@ pub fn offer_for(game: Game, decree: Decree) -> Offer? {
   claim (result is not none) == game.allows(decree)
 
   Offer(game, decree) catch _ { return none }
+}
+
+// How much later a tantrum for this tape would make the nap, or none if it can't be had.
+pub fn tantrum_delay(game: Game, tape: Tape) -> Int? {
+  palace = game.preview_tantrum(tape) catch _ { return none }
+  Int(Schedule(palace).end) - Schedule(game.palace).end
 }

@@ -60,7 +60,13 @@ pub view CircleRefusal(chain: List<Chore>) {
       for chore in reverse chain[1..] { <li><b>{chore.title}</b> ", which waits for"</li> }
       <li><b>{chain[0].title}</b></li>
     </ol>
-    <p>"No cookies were spent."</p>
+    <p>
+      if drafting.leaf == :tantrum {
+        "The tantrum is still unused."
+      } else {
+        "No cookies were spent."
+      }
+    </p>
     <button class="primary" on.click={drafting.dismiss_circle()}>"Hmph"</button>
   </dialog.Dialog>
 }

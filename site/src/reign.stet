@@ -3,7 +3,7 @@ import storage
 import widgets/toasts
 import ./books { is_cut }
 import ./decrees { Decree }
-import ./game { Game, Refusal }
+import ./game { Game, Refusal, TantrumRefusal }
 import ./months { Month }
 import ./queen { Tape, is_queens_day }
 import ./saving { Save, Wins, save }
@@ -50,6 +50,12 @@ pub fn is_gone(tape: Tape) -> Bool { is_cut(@diary, @game.tantrum, tape) }
 pub fn enact(decree: Decree) fails Refusal {
   if @phase != :morning { return }
   @latest.enact(decree)
+  keep()
+}
+
+pub fn throw_tantrum(tape: Tape) fails TantrumRefusal {
+  if @phase != :morning { return }
+  @latest.throw_tantrum(tape)
   keep()
 }
 

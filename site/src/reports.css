@@ -1,4 +1,4 @@
-.forecast, .threat { margin: 0.7rem 0 0; color: var(--faint-ink); font-size: 0.8rem; line-height: 1.35 }
+.forecast, .threat { margin: 0.45rem 0 0; color: var(--faint-ink); font-size: 0.8rem; line-height: 1.35 }
 .forecast b { color: var(--ink) }
 .threat b { color: var(--queen) }
 .threat + .forecast { margin-top: 0.35rem }

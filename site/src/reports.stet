@@ -2,9 +2,9 @@
 import ./books { Entry }
 import ./chores { Chore }
 import ./nanny { Reassignment }
-import ./queen { Tape, next_visit }
+import ./queen { next_visit }
 import ./reign
-import ./words { clock_face, cookie_count, quoted, time_span }
+import ./words { clock_face, cookie_count, describe_tape, quoted, time_span }
 
 pub view Forecast() {
   live tonight = reign.game.forecast()
@@ -102,8 +102,4 @@ pub view Announcer() {
 
 fn describe(move: Reassignment) -> Text {
   "a servant from {quoted(move.from)} to {quoted(move.to)}"
-}
-
-fn describe_tape(tape: Tape) -> Text {
-  "the tape that makes {quoted(tape.chore)} wait for {quoted(tape.need)}"
 }

@@ -6,6 +6,7 @@ import ./drafting { Leaf }
 import ./ending { Ending }
 import ./reign
 import ./reports { AfternoonReport, Forecast, NightReport }
+import ./tantrum { TantrumLeaf, TantrumNotice }
 
 pub view Sidebar() {
   <aside class="paper" class.out-of-the-way={drafting.is_holding_tape}>
@@ -22,6 +23,7 @@ pub view Sidebar() {
       match drafting.leaf {
         :today => <Today/>
         :statutes => <StatuteBook/>
+        :tantrum => <TantrumLeaf/>
         :month => {
           <MonthChart/>
           <MonthTotals/>
@@ -35,6 +37,7 @@ view Today() {
   match reign.phase {
     :morning => {
       <Desk/>
+      <TantrumNotice/>
       <Forecast/>
     }
     :afternoon => <AfternoonReport/>
