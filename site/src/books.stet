@@ -40,8 +40,13 @@ pub fn is_cut(diary: [Entry], tantrum: Tantrum?, tape: Tape) -> Bool {
   not (tantrum is some(thrown) and thrown.tape == tape and thrown.day > last + 1)
 }
 
-pub fn day_of_cut(diary: [Entry], tape: Tape) -> Int? {
-  diary.find_where(entry => entry.cut is some(cut) and cut.tape == tape).map(i => i + 1)
+pub fn days_of_cuts(diary: [Entry], tape: Tape) -> List<Int> {
+  var days = List<Int>()
+  for i, entry in diary {
+    if entry.cuts(tape) { days.push(i + 1) }
+  }
+
+  days
 }
 
 // The red tape that doesn't lie cut, oldest first.

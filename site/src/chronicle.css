@@ -15,3 +15,4 @@ dd { margin: 0; font: 700 1.3rem var(--font-heading); font-variant-numeric: lini
 .statutes small { display: block; color: var(--faint-ink); font: 0.75rem var(--font-sans) }
 .statutes s { color: var(--faint-ink) }
 .statutes .cut { color: var(--queen); font-weight: 700 }
+.statutes .put-back { color: var(--tape); font-weight: 700 }

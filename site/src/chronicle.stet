@@ -1,6 +1,7 @@
 // The month so far: a chart of its naps, and the book of its decrees.
-import ./books { Statute, day_of_cut }
+import ./books { Statute, days_of_cuts }
 import ./game { days_in_month, supper }
+import ./queen { Tape }
 import ./reign
 import ./wording { wording }
 import ./words { clock_face, cookie_count, time_span }
@@ -70,11 +71,11 @@ pub view StatuteBook() {
 
 view StatuteLine(statute: Statute) {
   live words = wording(statute.decree, statute.level)
-  live cut_on = if statute.tape() is some(tape) { day_of_cut(reign.diary, tape) } else { none }
+  live is_struck = statute.tape() is some(tape) and reign.is_gone(tape)
 
   <li>
     <b>
-      if @cut_on is none { {@words} } else { <s>{@words}</s> }
+      if @is_struck { <s>{@words}</s> } else { {@words} }
     </b>
     <small>
       "Day {statute.day} · {cookie_count(statute.price)} · "
@@ -84,6 +85,16 @@ view StatuteLine(statute: Statute) {
         "gained nothing at the time"
       }
     </small>
-    if @cut_on is some(day) { <small class="cut">"Cut by the Queen on day {day}"</small> }
+    if statute.tape() is some(tape) { <TapeHistory tape={tape}/> }
   </li>
+}
+
+view TapeHistory(tape: Tape) {
+  live cuts = days_of_cuts(reign.diary, tape)
+
+  if @cuts.get(0) is some(day) { <small class="cut">"Cut by the Queen on day {day}"</small> }
+  if reign.game.tantrum is some(thrown) and thrown.tape == tape {
+    <small class="put-back">"Put back by a tantrum on day {thrown.day}"</small>
+  }
+  if @cuts.get(1) is some(day) { <small class="cut">"Cut again on day {day}"</small> }
 }

@@ -6,6 +6,8 @@ with test_tabs
 
 const curtains = "“Light the stove” shall wait for “Draw the curtains”"
 const monsters = "“Light the stove” shall wait for “Evict the monsters”"
+const first_cut = "Cut by the Queen on day 5"
+const put_back = "{first_cut} | Put back by a tantrum on day 6"
 const notice = "The King has a tantrum left. Pick a cut tape…"
 
 const used = "This month's tantrum is used. On day 6, it put back the tape that makes"
@@ -34,6 +36,11 @@ fn look_up(tab: BrowserTab, leaf: Str, selector: Str) -> Text {
 fn offers(tab: BrowserTab) -> Text { look_up(tab, "Tantrum", ".howl strong, .howl .outcome") }
 
 fn reason(tab: BrowserTab) -> Text { look_up(tab, "Tantrum", ".tantrum > *") }
+
+// The lines of the statute book that are struck through, and then all its notes on cuts.
+fn book(tab: BrowserTab) -> (Text, Text) {
+  (look_up(tab, "Statute book", ".statutes s"), look_up(tab, "Statute book", ".cut, .put-back"))
+}
 
 fn figures(tab: BrowserTab) -> Text { read(tab, "#cookies, #nap, #red-tape .price") }
 
@@ -73,6 +80,7 @@ test "a tantrum puts the tape back for nothing, also after a reload" {
       == "The Queen comes on day 10. As things stand, she would save 23 min by cutting"
         + " the tape that makes “Light the stove” wait for “Draw the curtains”."
     expect tab.count(css(".unused, .damaged")) == 0 and reason(tab) == used
+    expect look_up(tab, "Statute book", ".statutes b") == curtains and book(tab) == ("", put_back)
     expect look_up(tab, "The month", ".totals div:nth-child(2) > *") == "Decrees sealed | 1"
     tab.reload()
   }
@@ -90,7 +98,7 @@ test "after a reload, Repeal takes back a later fuss, and then the tantrum" {
   tab.click("Repeal")
   expect figures(tab) == "203 | 1:26 | 80" and tab.is_disabled("Repeal")
   expect read(tab, ".unused") == notice and offers(tab) == "{curtains} | Nap 23 min later"
-  expect tab.stored(:local, "reign") == old_save(6)
+  expect book(tab) == (curtains, first_cut) and tab.stored(:local, "reign") == old_save(6)
 }
 
 test "a tape that she cuts again is gone for the month" {
@@ -101,11 +109,12 @@ test "a tape that she cuts again is gone for the month" {
   play_days(tab, 3)
   expect figures(tab) == "378 | 1:39 | 200"
   tab.click("Refuse to nap!")
-  expect tab.count(css(".ribbon, .wait.tape")) == 2
+  expect tab.count(css(".ribbon, .wait.tape")) == 2 and book(tab) == ("", put_back)
   tab.click("Skip ahead")
   expect read(tab, ".snip b") == "6 min" and tab.count(css(".ribbon, .wait.tape")) == 0
   tab.click("Wake up")
   expect figures(tab) == "417 | 1:29 | 80"
+  expect book(tab) == (curtains, "{put_back} | Cut again on day 10")
   expect tab.count(css(".unused")) == 0 and reason(tab) == used
   tape(tab, "Light the stove", "Draw the curtains")
   expect tab.is_visible("The Queen has cut that tape, and won't have it tied again this month.")
@@ -122,6 +131,8 @@ test "he picks one of two cut tapes, and after a repeal the other" {
   expect figures(tab) == "318 | 1:37 | 200" and tab.count(css(".ribbon, .wait.tape")) == 2
   expect reason(tab)
     == used.replace("day 6", "day 11").replace("Draw the curtains", "Evict the monsters")
+  expect book(tab)
+    == (curtains, "Cut by the Queen on day 10 | Put back by a tantrum on day 11 | {first_cut}")
   tab.click("Repeal")
   howl_for(tab, curtains)
   expect figures(tab) == "318 | 1:41 | 200"
@@ -139,6 +150,8 @@ test "a tape that's bought before the tantrum keeps its price, and is the younge
     .contains("23 min 30 s by cutting the tape that makes “Light the stove”")
   play_days(tab, 1)
   expect figures(tab) == "296 | 1:46 | 200"
+  expect book(tab)
+    == (curtains, "{first_cut} | Put back by a tantrum on day 10 | Cut again on day 10")
 }
 
 test "an old save has its tantrum, and so does the month after it" {
