@@ -91,8 +91,9 @@ pub fn throw_tantrum(tape: Tape) {
     return
   }
 
-  // The card that had the focus is gone.
+  // The card that had the focus is gone, and the King has to be seen to howl.
   turn_to_tantrum()
+  Window.scroll_to("palace")
 }
 
 pub fn dismiss_circle() { @refused_circle = none }

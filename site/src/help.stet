@@ -21,7 +21,7 @@ live commands: List<Command<Shortcut>> = [
   Command { id: :office, label: "Found an office", keys: "o" },
   Command { id: :red_tape, label: "Pick up the red tape", keys: "t" },
   Command { id: :put_down, label: "Put the tape down", keys: "escape" },
-  Command { id: :repeal, label: "Repeal today's last decree", keys: "mod+z" },
+  Command { id: :repeal, label: "Repeal today's last decree or tantrum", keys: "mod+z" },
   Command { id: :help, label: "Show this page", keys: "?" },
 ]
 
@@ -84,8 +84,14 @@ view Rules() {
       <b>"The Queen"</b>
       " comes in every month but January, every {days_between_visits} nights until "
       "day {last_visit}. Before Nanny moves, she cuts the one red tape whose loss saves the most time, "
-      "or the oldest of equals. There's no refund, and that tape can't be tied again that month. "
+      "or the oldest of equals. There's no refund, and that tape can't be bought again that month. "
       "Each morning, you're told what she would cut."
+    </li>
+    <li>
+      <b>"A tantrum"</b>
+      " puts back one tape that she has cut, unless it would now close a circle. It's free, and the "
+      "King has one a month, on any morning. Repeal takes it back that same morning. If she cuts that "
+      "tape again, it's gone for the month."
     </li>
   </ul>
 }

@@ -17,10 +17,11 @@ test "the Chancellor's advice follows what the King has tried" {
   expect read(tab, "#fuss .price") == "15"
 }
 
-test "the help explains the months and the Queen" {
+test "the help explains the months, the Queen and the tantrum" {
   tab = open_tab("/")
   tab.click("How to play")
-  expect read(tab, "dialog li b").ends_with("The months | The Queen")
+  expect read(tab, "dialog li b").ends_with("The months | The Queen | A tantrum")
+  expect read(tab, "dialog li").contains("puts back one tape that she has cut")
   expect read(tab, "dialog li").contains("every month but January, every 5 nights until day 25.")
 }
 

@@ -3,6 +3,9 @@
 [data-mood="shouting"], [data-mood="feasting"] { animation: tantrum 0.25s infinite alternate ease-in-out }
 [data-mood="feasting"] { animation-duration: 0.7s }
 [data-mood="shouting"] .arm, [data-mood="feasting"] .arm { rotate: -115deg }
+[data-mood="howling"] { animation: tantrum 0.12s 40 alternate ease-in-out }
+[data-mood="howling"] .arm { rotate: -95deg }
+.tears { stroke: #6cc4f5; stroke-width: 3.5; stroke-dasharray: 4 6; animation: weep 0.24s 20 linear }
 [data-mood="asleep"] { rotate: -14deg }
 [data-mood="asleep"] .arm { rotate: -10deg }
 
@@ -28,6 +31,10 @@
 @keyframes tantrum {
   from { rotate: -4deg }
   to { rotate: 4deg; translate: 0 -4px }
+}
+
+@keyframes weep {
+  to { stroke-dashoffset: -10 }
 }
 
 @keyframes blurt {

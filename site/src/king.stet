@@ -3,9 +3,10 @@ import ./floor_plan { floor_y }
 import ./reign
 import ./speech { complaint, protest }
 
-type Mood = sulking | shouting | asleep | feasting
+type Mood = sulking | howling | shouting | asleep | feasting
 
 live mood: Mood = match reign.phase {
+  :morning if reign.game.tantrum?.day == reign.game.day() => :howling
   :morning => :sulking
   :afternoon => :shouting
   :ended if reign.game.is_won() => :feasting
@@ -16,6 +17,7 @@ pub view SpeechBubble() {
   <p class="speech" key={@mood.name}>
     match @mood {
       :sulking => "{complaint(reign.game.day())}"
+      :howling => "WAAAAAH! It is OUR tape! Put it BACK!"
       :shouting => "{protest(reign.now * 100 / reign.schedule.end)}"
       :asleep => "Zzz… not… tired… zzz"
       :feasting => "SUPPER! We told you We were not tired."
@@ -88,6 +90,13 @@ view Face() {
     :sulking => {
       <path d="M-9 1v1M9 1v1" stroke-width="4.5"/>
       <path d="M-14-7l9 4M14-7l-9 4M-5 14q5-6 10 0"/>
+    }
+    :howling => {
+      <ellipse cy="2" rx="22" ry="19" fill="#e8404b55" stroke="none"/>
+      <path d="M-14-2q5-5 9-1M14-2q-5-5-9-1M-14-7l8-4M14-7l-8-4"/>
+      <path d="M-12 17q-1-16 12-16t12 16q-12 6-24 0z" fill="#8c2332"/>
+      <path d="M-6 18q6-8 12 0q-6 2-12 0z" fill="#f59f9a" stroke="none"/>
+      <path class="tears" d="M-15-2q-22-16-34 22M15-2q22-16 34 22M-15 0q-16-4-21 26M15 0q16-4 21 26"/>
     }
     :shouting => {
       <path d="M-13-5l7 3l-7 3M13-5l-7 3l7 3"/>

@@ -232,3 +232,32 @@ test "two tabs have one tantrum between them, even if one hasn't heard of it" {
   expect first.is_visible("The month had moved on in another tab, so that wasn't done.")
   expect figures(first) == "318 | 1:37 | 200" and first.stored(:local, "reign") == thrown
 }
+
+test "the King howls from the tantrum until it's repealed, or the afternoon begins" {
+  tab = with_cut_stove(6)
+  for (target, mood) in [("Repeal", "sulking"), ("Refuse to nap!", "shouting")] {
+    howl_for(tab, curtains)
+    expect tab.attribute(css(".king"), "data-mood") == "howling" and tab.count(css(".tears")) == 1
+    expect read(tab, ".speech") == "WAAAAAH! It is OUR tape! Put it BACK!"
+    tab.click(target)
+    expect tab.attribute(css(".king"), "data-mood") == mood
+  }
+
+  tab.click("Skip ahead")
+  tab.click("Wake up")
+  expect tab.attribute(css(".king"), "data-mood") == "sulking"
+}
+
+test "a tantrum brings the King into view, and his papers don't cover him" {
+  set_time_limit(2m)
+  tab = with_cut_stove(6)
+  (width, height) = each((1280, 800), (360, 640))
+  tab.resize(width, height)
+  tab.click("Taste the milk")
+  tab.click("Pick a cut tape…")
+  expect tab.bounding_box(css("#palace")).y < 0.0
+  tab.click(css(".howl"))
+  palace = tab.bounding_box(css("#palace"))
+  expect palace.y == 0.0 and not tab.bounding_box(css("aside")).overlaps(palace)
+  expect not tab.overflows_horizontally(css("html"))
+}
