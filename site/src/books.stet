@@ -33,7 +33,8 @@ pub data Tantrum { tape: Tape, day: Size, turn: Size }
 pub fn is_cut(diary: [Entry], tantrum: Tantrum?, tape: Tape) -> Bool {
   // The Queen has cut it, and no tantrum on a later day has put it back.
   claim result == any i in 0..diary.size {
-    diary[i].cuts(tape) and not (tantrum is some(thrown) and thrown.tape == tape and thrown.day > i + 1)
+    diary[i].cuts(tape)
+      and not (tantrum is some(thrown) and thrown.tape == tape and thrown.day > i + 1)
   }
 
   last = diary.find_last_where(entry => entry.cuts(tape)) else return false
@@ -54,6 +55,8 @@ pub fn standing_tapes(statutes: [Statute], diary: [Entry], tantrum: Tantrum?) ->
   claim every tape: Tape {
     result.has(tape) == uncut_needs(statutes, diary, tantrum, tape.chore).has(tape.need)
   }
+
+  claim every tape in result { is_decreed(statutes, tape) }
 
   tapes = statutes.filter_map(statute => statute.tape())
   prove every tape: Tape {
@@ -81,6 +84,10 @@ pub fn needs_on_the_books(
   needs
 }
 
+pub spec fn is_decreed(statutes: [Statute], tape: Tape) -> Bool {
+  statutes.any(statute => statute.tape() == tape)
+}
+
 pub spec fn times_decreed(statutes: [Statute], decree: Decree) -> Int {
   statutes.count(statute => statute.decree == decree)
 }
@@ -105,7 +112,8 @@ pub spec fn is_accounted_for(
       and job.paperwork == offices * office_paperwork
       and job.crew == row.first_crew + diary.sum(entry => servants_gained(entry, chore))
       and (every need in taped_needs(statutes, chore) { not customary_needs(chore).has(need) })
-      and palace.needs(chore) == customary_needs(chore) + uncut_needs(statutes, diary, tantrum, chore)
+      and palace.needs(chore)
+        == customary_needs(chore) + uncut_needs(statutes, diary, tantrum, chore)
   }
 }
 
@@ -113,7 +121,12 @@ spec fn taped_needs(statutes: [Statute], chore: Chore) -> [Chore] {
   statutes.flat_map(statute => statute.decree.new_needs(chore))
 }
 
-pub spec fn uncut_needs(statutes: [Statute], diary: [Entry], tantrum: Tantrum?, chore: Chore) -> [Chore] {
+pub spec fn uncut_needs(
+  statutes: [Statute],
+  diary: [Entry],
+  tantrum: Tantrum?,
+  chore: Chore,
+) -> [Chore] {
   taped_needs(statutes, chore).filter(need => not is_cut(diary, tantrum, Tape { chore, need }))
 }
 
@@ -155,6 +168,40 @@ pub proof fn night_lifts_only_its_cut(
     after == before.filter(need => need != cut.tape.need)
   } else {
     after == before
+  }
+}
+
+// No tape stands in for a customary wait, so one that lies cut leaves no wait behind.
+pub proof fn cut_tape_is_gone(
+  month: Month,
+  palace: Palace,
+  statutes: [Statute],
+  diary: [Entry],
+  tantrum: Tantrum?,
+  tape: Tape,
+) {
+  require is_accounted_for(month, palace, statutes, diary, tantrum) and is_decreed(statutes, tape)
+  claim if is_cut(diary, tantrum, tape) { not palace.needs(tape.chore).has(tape.need) }
+
+  prove taped_needs(statutes, tape.chore).has(tape.need)
+  prove not customary_needs(tape.chore).has(tape.need)
+}
+
+// A tantrum puts the tape that was picked back on the books, and no other.
+pub proof fn tantrum_restores_only_its_tape(
+  statutes: [Statute],
+  diary: [Entry],
+  thrown: Tantrum,
+  chore: Chore,
+) {
+  require diary.size < Size.max_items()
+  require thrown.day > diary.size and is_decreed(statutes, thrown.tape)
+
+  spec before = uncut_needs(statutes, diary, none, chore)
+  spec after = uncut_needs(statutes, diary, thrown, chore)
+  claim if chore != thrown.tape.chore { after == before }
+  claim every need: Chore {
+    after.has(need) == (before.has(need) or thrown.tape == Tape { chore, need })
   }
 }
 

@@ -4,7 +4,7 @@ must not panic
 import ./chores { Chore, Wing, wing_count }
 import ./network { Circle }
 import ./palace { Job, Palace }
-import ./schedule { Schedule, more_to_do_ends_no_sooner }
+import ./schedule { Schedule, more_to_do_never_hastens_the_nap }
 
 // A chore can bear this many fusses, and a wing this many offices.
 pub const top_level = 3
@@ -135,11 +135,8 @@ pub proof fn decree_never_hastens_the_nap(
   claim Schedule(after).end >= Schedule(before).end
 
   prove every chore: Chore { after.duration(chore) >= before.duration(chore) }
-  prove every chore: Chore {
-    Schedule(after).finish(chore) >= Schedule(before).finish(chore)
-  } by {
-    more_to_do_ends_no_sooner(before, after, Schedule(before), Schedule(after), chore)
-  }
+
+  more_to_do_never_hastens_the_nap(before, after)
 }
 
 expect (grudge(1), grudge(2), grudge(6), grudge(7)) == (:bedroom, :library, :garden, :bedroom)

@@ -2,8 +2,9 @@
 must not panic
 
 import ./books {
-  Entry, Statute, Tantrum, decree_is_accounted_for, is_accounted_for, is_cut, needs_on_the_books,
-  night_lifts_only_its_cut, standing_tapes, times_decreed, uncut_needs,
+  Entry, Statute, Tantrum, cut_tape_is_gone, decree_is_accounted_for, is_accounted_for, is_cut,
+  is_decreed, tantrum_restores_only_its_tape, needs_on_the_books, night_lifts_only_its_cut,
+  standing_tapes, times_decreed, uncut_needs,
 }
 import ./chores { Chore, customary_needs }
 import ./decrees { Decree, Level, decree_never_hastens_the_nap, top_level }
@@ -11,7 +12,7 @@ import ./months { Month }
 import ./nanny { best_reassignment, end_after, is_possible, reassigned }
 import ./palace { Job, Palace, Seconds }
 import ./queen { Cut, Tape, best_cut, is_queens_day, without }
-import ./schedule { Schedule }
+import ./schedule { Schedule, more_to_do_never_hastens_the_nap }
 
 pub const days_in_month = 30
 pub const first_cookies = 50
@@ -80,6 +81,19 @@ pub type Game {
     @diary[i].cut is none or (is_queens_day(@month, i + 1) and @diary[i].end < supper)
   }
 
+  // She cuts only tape that the King has decreed, and can no longer repeal.
+  claim every entry in @diary {
+    if entry.cut is some(cut) {
+      is_decreed(@statutes[..@statutes.size - @drafts.size], cut.tape)
+    }
+  }
+
+  // A tantrum is for a tape that she cut on an earlier night, so there's none in January.
+  claim if @tantrum is some(thrown) {
+    @month != :january
+      and any i in 0..@diary.size { @diary[i].cuts(thrown.tape) and i + 1 < thrown.day }
+  }
+
   // There's a draft for each of today's decrees, and none for an earlier day's.
   claim if @is_over() { @drafts.is_empty() }
   claim every i in 0..@statutes.size {
@@ -135,6 +149,8 @@ pub fn Game.tapes(self) -> List<Tape> {
 
 // The red tape that lies cut, oldest first.
 pub fn Game.cut_tapes(self) -> List<Tape> {
+  claim every tape: Tape { result.has(tape) == is_cut(@diary, @tantrum, tape) }
+
   @statutes.filter_map(statute => statute.tape()).filter(tape => is_cut(@diary, @tantrum, tape))
 }
 
@@ -264,11 +280,57 @@ pub fn Game.enact(edit self, decree: Decree) fails Refusal {
   @drafts.push(replace(edit @palace, next))
 }
 
+pub spec fn Game.allows_tantrum(self, tape: Tape) -> Bool {
+  not @is_over()
+    and @tantrum is none
+    and @diary.any(entry => entry.cut?.tape == tape)
+    and not @palace.network.follows(tape.need, tape.chore)
+}
+
+pub spec fn Game.is_reason_against_tantrum(self, refusal: TantrumRefusal, tape: Tape) -> Bool {
+  match refusal {
+    :month_over => @is_over()
+    :used => @tantrum is not none
+    :not_cut => not @diary.any(entry => entry.cut?.tape == tape)
+    :circular(chain) => @palace.network.leads(chain, tape.chore, tape.need)
+  }
+}
+
 // What a tantrum for this tape would do to the palace.
 pub fn Game.preview_tantrum(self, tape: Tape) -> Palace fails TantrumRefusal {
+  claim succeeds == @allows_tantrum(tape)
+  claim if fails refusal { @is_reason_against_tantrum(refusal, tape) }
+  claim if succeeds {
+    is_accounted_for(@month, result, @statutes, @diary, @tantrum_for(tape))
+  }
+
+  // That one wait comes back, and nothing else changes.
+  claim if succeeds {
+    identical(result.jobs, @palace.jobs)
+      and not @palace.needs(tape.chore).has(tape.need)
+      and every chore: Chore {
+        every need: Chore {
+          result.needs(chore).has(need)
+            == (@palace.needs(chore).has(need) or tape == Tape { chore, need })
+        }
+      }
+  }
+
   if @is_over() { fail TantrumRefusal.month_over }
   if @tantrum is not none { fail TantrumRefusal.used }
   if not is_cut(@diary, none, tape) { fail TantrumRefusal.not_cut }
+  prove is_decreed(@statutes, tape)
+  proof cut_tape_is_gone(@month, @palace, @statutes, @diary, none, tape)
+  prove every chore: Chore {
+    if chore != tape.chore {
+      uncut_needs(@statutes, @diary, @tantrum_for(tape), chore)
+        == uncut_needs(@statutes, @diary, none, chore)
+    }
+  } by {
+    tantrum_restores_only_its_tape(@statutes, @diary, @tantrum_for(tape), chore)
+  }
+
+  proof tantrum_restores_only_its_tape(@statutes, @diary, @tantrum_for(tape), tape.chore)
   var next = @palace
   next.network.link(tape.chore, tape.need) catch circle {
     fail TantrumRefusal.circular(circle.chain)
@@ -287,7 +349,23 @@ fn Game.tantrum_for(self, tape: Tape) -> Tantrum {
 }
 
 pub fn Game.throw_tantrum(edit self, tape: Tape) fails TantrumRefusal {
+  spec before = old self
+  claim succeeds == before.allows_tantrum(tape)
+  claim if fails refusal {
+    before.is_reason_against_tantrum(refusal, tape) and identical(self, before)
+  }
+
+  claim if succeeds {
+    identical(@palace, before.preview_tantrum(tape))
+      and @tantrum == Tantrum { tape, day: before.day(), turn: before.statutes.size }
+  }
+
+  // It's free, it isn't a decree, and it never brings the nap sooner.
+  claim @cookies == before.cookies and @statutes == before.statutes and @diary == before.diary
+  claim Schedule(@palace).end >= Schedule(before.palace).end
+
   next = @preview_tantrum(tape)
+  proof more_to_do_never_hastens_the_nap(@palace, next)
   @tantrum = @tantrum_for(tape)
   @before_tantrum = replace(edit @palace, next)
 }
@@ -342,6 +420,28 @@ pub fn repeal_undoes(game: Game, decree: Decree) -> ProofOnly<Bool> {
   changed.enact(decree) catch _ { return proof_only(true) }
   changed.repeal()
   proof_only(identical(changed, game))
+}
+
+// Nothing calls this either. It proves the same of a tantrum.
+pub fn repeal_undoes_tantrum(game: Game, tape: Tape) -> ProofOnly<Bool> {
+  claim result
+
+  var changed = game
+  changed.throw_tantrum(tape) catch _ { return proof_only(true) }
+  changed.repeal()
+  proof_only(identical(changed, game))
+}
+
+// The Queen is never overruled twice. Of all her cuts, the only one that can be undone is of the
+// tantrum's tape, on a night before the tantrum.
+pub proof fn cut_stays_cut(game: Game, night: Int, tape: Tape) {
+  require 1 <= night <= game.diary.size and game.diary[night - 1].cut?.tape == tape
+  claim if game.palace.needs(tape.chore).has(tape.need) {
+    game.tantrum is some(thrown) and thrown.tape == tape and night < thrown.day
+  }
+
+  prove game.diary[night - 1].cuts(tape) and is_decreed(game.statutes, tape)
+  proof cut_tape_is_gone(game.month, game.palace, game.statutes, game.diary, game.tantrum, tape)
 }
 
 pub fn Game.would_end_with(self, today: Entry) -> Bool {

@@ -96,7 +96,10 @@ view Face() {
       <path d="M-14-2q5-5 9-1M14-2q-5-5-9-1M-14-7l8-4M14-7l-8-4"/>
       <path d="M-12 17q-1-16 12-16t12 16q-12 6-24 0z" fill="#8c2332"/>
       <path d="M-6 18q6-8 12 0q-6 2-12 0z" fill="#f59f9a" stroke="none"/>
-      <path class="tears" d="M-15-2q-22-16-34 22M15-2q22-16 34 22M-15 0q-16-4-21 26M15 0q16-4 21 26"/>
+      <path
+        class="tears"
+        d="M-15-2q-22-16-34 22M15-2q22-16 34 22M-15 0q-16-4-21 26M15 0q16-4 21 26"
+      />
     }
     :shouting => {
       <path d="M-13-5l7 3l-7 3M13-5l-7 3l7 3"/>

@@ -54,6 +54,18 @@ pub fn offer_for(game: Game, decree: Decree) -> Offer? {
 
 // How much later a tantrum for this tape would make the nap, or none if it can't be had.
 pub fn tantrum_delay(game: Game, tape: Tape) -> Int? {
+  claim (result is not none) == game.allows_tantrum(tape)
+
   palace = game.preview_tantrum(tape) catch _ { return none }
   Int(Schedule(palace).end) - Schedule(game.palace).end
+}
+
+// Nothing calls this. It proves that a tantrum gains just the delay that was quoted.
+pub fn tantrum_is_honored(game: Game, tape: Tape) -> Bool {
+  claim result
+
+  quoted = tantrum_delay(game, tape)
+  var thrown = game
+  thrown.throw_tantrum(tape) catch _ { return quoted is none }
+  quoted == Int(Schedule(thrown.palace).end) - Schedule(game.palace).end
 }

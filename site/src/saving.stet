@@ -65,6 +65,9 @@ pub fn Save.load(self) -> Game {
   claim result.diary.size <= max(0, @days_played)
   claim result.is_over() or result.diary.size >= @days_played
 
+  // A save that names no tantrum still has it.
+  claim if @tantrum is none { result.tantrum is none }
+
   var game = Game(@month)
   while not game.is_over() {
     decreases days_in_month - game.diary.size

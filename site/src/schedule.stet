@@ -86,6 +86,21 @@ pub proof fn more_to_do_ends_no_sooner(
   }
 }
 
+pub proof fn more_to_do_never_hastens_the_nap(before: Palace, after: Palace) {
+  require every chore: Chore {
+    after.duration(chore) >= before.duration(chore)
+      and every need in before.needs(chore) { after.needs(chore).has(need) }
+  }
+
+  claim Schedule(after).end >= Schedule(before).end
+
+  prove every chore: Chore {
+    Schedule(after).finish(chore) >= Schedule(before).finish(chore)
+  } by {
+    more_to_do_ends_no_sooner(before, after, Schedule(before), Schedule(after), chore)
+  }
+}
+
 // How long each chore could overrun without delaying the nap. That's zero on a longest chain.
 // time_to_spare.stet proves both of those things.
 pub fn Schedule.slacks(self, palace: Palace) -> List<Int> {
