@@ -134,8 +134,6 @@ pub proof fn decree_never_hastens_the_nap(
   require decree.is_carried_out(level, before, after)
   claim Schedule(after).end >= Schedule(before).end
 
-  prove every chore: Chore { after.duration(chore) >= before.duration(chore) }
-
   more_to_do_never_hastens_the_nap(before, after)
 }
 

@@ -319,7 +319,6 @@ pub fn Game.preview_tantrum(self, tape: Tape) -> Palace fails TantrumRefusal {
   if @is_over() { fail TantrumRefusal.month_over }
   if @tantrum is not none { fail TantrumRefusal.used }
   if not is_cut(@diary, none, tape) { fail TantrumRefusal.not_cut }
-  prove is_decreed(@statutes, tape)
   proof cut_tape_is_gone(@month, @palace, @statutes, @diary, none, tape)
   prove every chore: Chore {
     if chore != tape.chore {
@@ -440,7 +439,6 @@ pub proof fn cut_stays_cut(game: Game, night: Int, tape: Tape) {
     game.tantrum is some(thrown) and thrown.tape == tape and night < thrown.day
   }
 
-  prove game.diary[night - 1].cuts(tape) and is_decreed(game.statutes, tape)
   proof cut_tape_is_gone(game.month, game.palace, game.statutes, game.diary, game.tantrum, tape)
 }
 

@@ -177,12 +177,5 @@ fn bring_forward(edit deadlines: List<Int>, chores: [Chore], latest: Int) {
     deadlines[Int(chore)] == if chores.has(chore) { min(before, latest) } else { before }
   }
 
-  for at, chore in chores {
-    invariant every other: Chore {
-      before = (old deadlines)[Int(other)]
-      deadlines[Int(other)] == if chores[..at].has(other) { min(before, latest) } else { before }
-    }
-
-    deadlines[Int(chore)] = min(deadlines[Int(chore)], latest)
-  }
+  for chore in chores { deadlines[Int(chore)] = min(deadlines[Int(chore)], latest) }
 }
