@@ -4,6 +4,7 @@ import ./helpers { play_days, read, start_month, tape, with_taped_stove }
 
 with test_tabs
 
+const won_february: Str = embed "golden/won_february.json"
 const curtains = "“Light the stove” shall wait for “Draw the curtains”"
 const monsters = "“Light the stove” shall wait for “Evict the monsters”"
 const first_cut = "Cut by the Queen on day 5"
@@ -260,4 +261,23 @@ test "a tantrum brings the King into view, and his papers don't cover him" {
   palace = tab.bounding_box(css("#palace"))
   expect palace.y == 0.0 and not tab.bounding_box(css("aside")).overlaps(palace)
   expect not tab.overflows_horizontally(css("html"))
+}
+
+test "late in a long month, all five cut tapes are listed, and a phone can reach them" {
+  set_time_limit(2m)
+  tab = open_tab("/")
+  tab.resize(360, 640)
+  tab.store(:local, "reign", won_february.replace(`"days_played":28`, `"days_played":27`))
+  tab.click("Tantrum")
+  circle = "It would now close a circle"
+  expect tab.texts(css(".howl .outcome"))
+    == ["Nap 27 min later", circle, "Nap 5 min later", "Nap 14 min later", circle]
+  expect read(tab, "#cookies, #nap") == "75 | 6:17" and not tab.overflows_horizontally(css("aside"))
+  tab.click(css(".howl:nth-of-type(4)"))
+  expect read(tab, "#cookies, #nap") == "75 | 6:31"
+  tab.click("Refuse to nap!")
+  tab.click("Skip ahead")
+  tab.reload()
+  expect read(tab, "#nap, .totals div:nth-child(2) dd") == "6:31 | 60"
+  expect tab.count(css(".damaged")) == 0
 }
