@@ -8,7 +8,7 @@ Pick a chore on the timeline, where the longest chain is gold, and spend cookies
 - **An office** adds paperwork to its whole wing, which no number of servants can hurry.
 - **Red tape** makes it wait for another chore, which you then pick on the timeline.
 
-Then refuse to nap, collect a cookie a minute, and see what Nanny and the Queen do overnight. Repeal refunds the day's decrees one at a time. The month is saved in the browser, and "How to play" lists the keys.
+Then refuse to nap, collect a cookie a minute, and see what Nanny and the Queen do overnight. Repeal takes back the day's decrees, and a tantrum, one at a time. The month is saved in the browser, and "How to play" lists the keys.
 
 It's written in Stet, whose pages are experimental. It has only been tried in Chromium, and these commands need Node 22.15 or later.
 
@@ -31,12 +31,13 @@ In every month but January, the Queen comes on the nights of days 5, 10, 15, 20 
 
 ## The tantrum
 
-Once a month, on a morning, the King may throw a tantrum that puts back any one tape that the Queen has cut. It's free, and the page first says how much later it would make the nap. The Today page says when it's unused and a tape lies cut. The Tantrum page lists the cut tapes, or says why there's no tantrum to be had, as in January.
+Once a month, on a morning, the King may throw a tantrum that puts back any one tape that the Queen has cut. It's free, and the page first says how much later it would make the nap. Each morning that it's unused and a tape lies cut, the Today page says so. The Tantrum page lists the cut tapes, or says why there's no tantrum to be had, as in January.
 
 - The tape is the same tape as before. It's drawn, counts toward the next tape's price, and keeps its first age for the Queen's ties. If she cuts it again, it's gone for the month.
 - Its line in the statute book gives the days of each cut and of the tantrum, and is struck through only while it lies cut. A tantrum isn't a decree, and isn't counted as one.
 - Repeal takes it back that morning, in its turn among the day's decrees, and it can then be thrown again. It's saved with the month, and a save that names none still has its tantrum.
 - **A tantrum can't close a circle.** If tape that was bought since the cut runs the other way, that pick is refused and the tantrum stays unused. The rule that chores never wait in a circle outranks "any one tape".
+- The King howls for the rest of that morning, unless it's repealed.
 - A tape whose chore now waits for the other anyway, through other chores, can still be put back, though it couldn't be bought. It gains nothing that day, but may once the Queen has cut another.
 
 ## Where the brief was silent
@@ -62,19 +63,22 @@ Once a month, on a morning, the King may throw a tantrum that puts back any one 
 | The afternoon is exactly as long as its longest chain of chores. | longest_chain.stet |
 | A chore that overruns delays the nap by just what its time to spare can't make up. It has no time to spare just when it's on a longest chain. | time_to_spare.stet |
 | Chores never wait in a circle. | network.stet |
-| A decree is accepted just when the month isn't over, the jar can pay, and it isn't a fourth fuss or office, a tape that the Queen has cut, a circle or a wait that's already there. A refusal changes nothing and gives a true reason, with the real circle or the exact shortfall. A cut tape doesn't count toward the next one's price. | game.stet |
+| A decree is accepted just when the month isn't over, the jar can pay, and it isn't a fourth fuss or office, a tape that lies cut, a circle or a wait that's already there. A refusal changes nothing and gives a true reason, with the real circle or the exact shortfall. A cut tape doesn't count toward the next one's price. | game.stet |
 | A fuss adds its work to its own chore, an office adds paperwork to its own wing, and red tape adds its one wait. Nothing else in the palace changes, and the nap never comes sooner. The statute book records the decree, its day, its price and its delay. | decrees.stet, game.stet |
 | A decree that's bought has the price, the schedule and the delay that were quoted for it. | offer.stet |
-| Repealing a decree puts back the whole game as it was. Today's decrees can be repealed, latest first. An earlier day's can't, and the diary is never rewritten. | game.stet |
+| Repealing a decree or a tantrum puts back the whole game as it was. Today's can be repealed, latest first. An earlier day's can't, and the diary is never rewritten. | game.stet |
 | The Queen cuts on just the nights of days 5, 10, 15, 20 and 25, never in January and never after supper. Her next visit is the first of those days that's left. | queen.stet, game.stet |
-| Of all the red tape in the palace, she cuts the one whose loss saves the most time, and none only if none would save any. Of equals, she cuts the first on her list. That the list has the oldest first is only tested. | queen.stet, game.stet |
+| Of all the red tape in the palace, she cuts the one whose loss saves the most time, and none only if none would save any. Of equals, she cuts the first on her list. That the list has the oldest first, with a tape that was put back at its first age, is only tested. | queen.stet, game.stet |
 | Her cut lifts that one wait, which is never one that the month began with. It changes nothing else in the palace, the jar or the statute book. | queen.stet, game.stet |
+| A tantrum is accepted just when the month isn't over, the tantrum is unused, the Queen has cut that tape, and it wouldn't close a circle. So January has none. A refusal changes nothing and gives a true reason. That the page allows one only in the morning, and the reasons as it words them, are only tested. | game.stet |
+| A tantrum puts back the one wait that was picked, for the delay that was quoted, and never brings the nap sooner. It changes nothing else in the palace, the jar, the statute book or the diary. The tape counts toward the next one's price again. | game.stet, offer.stet |
+| A month has at most one tantrum, which can be taken back only on its own day. Every cut tape stays out of the palace but the tantrum's, and that does too once she has cut it again. | game.stet |
 | Nanny may make any move that leaves both crews with one to four servants. Of those, hers saves the most time, and she finds none only if none would save any. Of equal moves, she takes the servant with the most time to spare. | nanny.stet |
 | Each night but the last makes that move, chosen in the palace as cut, which shifts one servant and changes nothing else. The diary has the afternoon's length to the second, the cut and the move that were made and the time that each saved, all as they were forecast. | game.stet |
 | An afternoon earns the whole minutes until its last chore ends. The month is won on the first that lasts until supper, and otherwise ends on its last day. | game.stet |
 | The jar holds the first 50 cookies, plus all that was earned, less all that was spent, and is never in debt. | game.stet |
-| The palace is always the first day's, changed by the decrees in the statute book and the cuts and moves in the diary, and by nothing else. A game never changes its month. | books.stet, game.stet |
-| Loading any save comes to an end, in a game of the save's month that keeps all of these rules. | saving.stet |
+| The palace is always the first day's, changed by the decrees in the statute book, the cuts and moves in the diary and the tantrum, and by nothing else. A game never changes its month. | books.stet, game.stet |
+| Loading any save comes to an end, in a game of the save's month that keeps all of these rules. A save that names no tantrum still has it. | saving.stet |
 | A win is added to its own month's list of suppers, and to no other's. | saving.stet |
 | The page starts a month over only after its question has been answered yes, and starts the month that was then chosen. Which buttons give those answers is only tested. | app.stet, new_month.stet |
 
@@ -90,13 +94,13 @@ Apart from the last, which relies on Stet's experimental model of a page, they s
 ## What's only tested
 
 - The numbers: each chore's work, crew and prerequisites, what each decree costs and how many minutes it adds, which wing is half price, the first 50 cookies, the limits of three decrees and four servants, the 30 days, the order of the months and the hour of supper.
-- That a game loads as it was saved, for short and long months, and what becomes of a damaged save or of two tabs at once. The proof about loading would allow any decree to be dropped.
+- That a game loads as it was saved, for short and long months, and what becomes of a damaged save or of two tabs at once. The proof about loading would allow any decree, or the tantrum, to be dropped.
 - That old saves still load as they were played. site/src/golden has two long months, with every price, afternoon and move in them, and the chores that they start from. A save is replayed through the rules, so if old_saves.tests fails, the change would alter a month that a player has saved.
 - That every month can be won. A simple bargain hunter wins January on day 18, and the others on days 24 to 29. golden/year.txt has each afternoon and cut of those eleven months, which old_saves.tests holds them to. In January it loses without red tape, and so do three random players.
-- Which month is suggested next, which supper is shown as the earliest, and the day that the statute book gives for a cut.
+- Which month is suggested next, which supper is shown as the earliest, and the days that the statute book gives for cuts and the tantrum.
 - All that the page shows and does, such as drawing in gold the chores that have no time to spare. Page tests read back its figures and drawings, and win a whole month by clicking. The artwork was checked only by eye.
 - That the timeline outlines only a decree that the desk is offering, that Tab reaches every tooltip, and that nothing covers the chore that has the focus in a narrow window.
-- That the pin covers none of the ruler's labels, and that the red tape's prompt covers no row in a wide window. In a narrow one it floats at the foot, and the rows scroll clear of it.
+- That the pin covers none of the ruler's labels, and that in a wide window the red tape's prompt keeps to the status bar, in place of the way to supper, so that the Queen's forecast can be read. In a narrow one it floats at the foot, and the rows scroll clear of it.
 
 ## The code
 
@@ -105,7 +109,7 @@ The rules are the files in the table but app.stet and new_month.stet, with chore
 The page uses Stet's look, icons, dialogs, tabs, toasts, tooltips and shortcuts. It leaves out these parts:
 
 - extra/data_table, since the timeline is a drawing with lines between its rows, which can't be sorted or paged, and the statute book is a numbered list of sentences.
-- widgets/combobox and menus, since a chore is picked on the timeline, where its chain can be seen, and the twelve months are all shown at once with their suppers.
+- widgets/combobox and menus, since a chore is picked on the timeline, where its chain can be seen, and the twelve months and the cut tapes are all shown at once, with their suppers and delays.
 - The dialogs' ready-made `confirm`, since it can't hold the choice of a month. The question is drawn in their AlertDialog.
 - extra/zoomable and panes, since the timeline rescales itself to fit.
 - extra/undo, since a repeal is one of the game's rules, has no redo, and has to outlast a reload.
