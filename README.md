@@ -56,35 +56,42 @@ Once a month, on a morning, the King may throw a tantrum that puts back any one 
 
 ## What's proved
 
+These rules are proved of the game's own code, for every way of playing. Three things that they all rely on are only tested:
+
+- **The page:** that a click reaches the right rule, that the answer is shown truly, and that decrees and tantrums are allowed only in the morning.
+- **Saving:** that a reload or a second tab brings back the same game. So it's only tested that a reload can't lose a decree, or give a second tantrum.
+- **The numbers,** such as each chore's work and each decree's price. The proofs take them as given.
+
+Below, "the palace" is every chore's work, paperwork, crew and waits. "The diary" is the game's record of each afternoon and night.
+
 | Rule | In site/src |
 |-|-|
-| January starts with the work and crews that chores.stet lists, and each later month takes them from one row further down. The prerequisites are the same in all. A crew shares a chore's work evenly, and none of its paperwork. | months.stet, palace.stet, game.stet |
-| No chore starts before its prerequisites finish. Each starts as soon as they have, and the nap begins as the last one ends. | schedule.stet |
+| January starts with the work and crews that chores.stet lists, and each later month takes them from one row further down. Every month starts with the same prerequisites. A crew shares a chore's work evenly, and none of its paperwork. | months.stet, palace.stet, game.stet |
+| No chore starts before its prerequisites finish. Each starts as soon as they have, and the nap begins as the last chore ends. | schedule.stet |
 | The afternoon is exactly as long as its longest chain of chores. | longest_chain.stet |
-| A chore that overruns delays the nap by just what its time to spare can't make up. It has no time to spare just when it's on a longest chain. | time_to_spare.stet |
+| A chore that overruns uses up its time to spare, and only the rest delays the nap. The chores with no time to spare are exactly those on a longest chain. | time_to_spare.stet |
 | Chores never wait in a circle. | network.stet |
-| A decree is accepted just when the month isn't over, the jar can pay, and it isn't a fourth fuss or office, a tape that lies cut, a circle or a wait that's already there. A refusal changes nothing and gives a true reason, with the real circle or the exact shortfall. A cut tape doesn't count toward the next one's price. | game.stet |
-| A fuss adds its work to its own chore, an office adds paperwork to its own wing, and red tape adds its one wait. Nothing else in the palace changes, and the nap never comes sooner. The statute book records the decree, its day, its price and its delay. | decrees.stet, game.stet |
-| A decree that's bought has the price, the schedule and the delay that were quoted for it. | offer.stet |
+| A decree is refused if the month is over or the jar can't pay, or if it's a fourth fuss or office, a tape that lies cut, a circle or a wait that's already there. Any other is accepted. A refusal changes nothing and gives a true reason, with the real circle or the exact shortfall. | game.stet |
+| A fuss adds work to its own chore, an office adds paperwork to its own wing, and red tape adds its one wait. Nothing else in the palace changes, and the nap never comes sooner. The statute book records the decree, its day, its price and its delay. | decrees.stet, game.stet |
+| A decree that's bought has the price, the schedule and the delay that were quoted for it. A tape doesn't count toward the next one's price while it lies cut. | offer.stet, game.stet |
 | Repealing a decree or a tantrum puts back the whole game as it was. Today's can be repealed, latest first. An earlier day's can't, and the diary is never rewritten. | game.stet |
-| The Queen cuts on just the nights of days 5, 10, 15, 20 and 25, never in January and never after supper. Her next visit is the first of those days that's left. | queen.stet, game.stet |
-| Of all the red tape in the palace, she cuts the one whose loss saves the most time, and none only if none would save any. Of equals, she cuts the first on her list. That the list has the oldest first, with a tape that was put back at its first age, is only tested. | queen.stet, game.stet |
-| Her cut lifts that one wait, which is never one that the month began with. It changes nothing else in the palace, the jar or the statute book. | queen.stet, game.stet |
-| A tantrum is accepted just when the month isn't over, the tantrum is unused, the Queen has cut that tape, and it wouldn't close a circle. So January has none. A refusal changes nothing and gives a true reason. That the page allows one only in the morning, and the reasons as it words them, are only tested. | game.stet |
-| A tantrum puts back the one wait that was picked, for the delay that was quoted, and never brings the nap sooner. It changes nothing else in the palace, the jar, the statute book or the diary. The tape counts toward the next one's price again. | game.stet, offer.stet |
-| A month has at most one tantrum, which can be taken back only on its own day. Every cut tape stays out of the palace but the tantrum's, and that does too once she has cut it again. | game.stet |
-| Nanny may make any move that leaves both crews with one to four servants. Of those, hers saves the most time, and she finds none only if none would save any. Of equal moves, she takes the servant with the most time to spare. | nanny.stet |
-| Each night but the last makes that move, chosen in the palace as cut, which shifts one servant and changes nothing else. The diary has the afternoon's length to the second, the cut and the move that were made and the time that each saved, all as they were forecast. | game.stet |
-| An afternoon earns the whole minutes until its last chore ends. The month is won on the first that lasts until supper, and otherwise ends on its last day. | game.stet |
+| The Queen comes on the nights of days 5, 10, 15, 20 and 25, and on no others. She never comes in January, or once the month is won. Her next visit is the first of those days that's left. | queen.stet, game.stet |
+| She cuts the one red tape whose loss saves the most time, and cuts none only if none would save any. That she takes the oldest of equals, counting a tape that was put back from when it was bought, is only tested. | queen.stet, game.stet |
+| Her cut lifts that one wait, and never one that the month began with. It changes nothing else in the palace, refunds nothing, and removes no line from the statute book. | queen.stet, game.stet |
+| A tantrum is refused if the month is over, the tantrum is used, the Queen hasn't cut that tape, or it would close a circle. Any other is accepted, and January has none. A refusal changes nothing and gives a true reason. The reasons on the Tantrum page are worked out separately, and are only tested. | game.stet |
+| A tantrum puts back the one tape that was picked, for the delay that was quoted, and never brings the nap sooner. It's free, isn't a decree, and changes nothing else in the palace or the diary. | game.stet, offer.stet |
+| A month has at most one tantrum, which can be taken back only on its own day. Nothing else brings back a cut tape, and a tape that's cut a second time stays cut. | game.stet |
+| Of all the moves that leave both crews with one to four servants, Nanny picks one that saves the most time. She picks none only if none would save any. Of equal moves, she takes the servant from the chore with the most time to spare. | nanny.stet |
+| She makes that move after every afternoon but the month's last, and chooses it after the Queen's cut. It shifts one servant and changes nothing else. | nanny.stet, game.stet |
+| The diary truly records the afternoon's length, the cut, the move and the time that each saved. They're what was forecast just before that afternoon. | game.stet |
+| An afternoon earns the whole minutes until its last chore ends. The month is won on the first afternoon that lasts until supper, and otherwise ends on its last day. | game.stet |
 | The jar holds the first 50 cookies, plus all that was earned, less all that was spent, and is never in debt. | game.stet |
-| The palace is always the first day's, changed by the decrees in the statute book, the cuts and moves in the diary and the tantrum, and by nothing else. A game never changes its month. | books.stet, game.stet |
-| Loading any save comes to an end, in a game of the save's month that keeps all of these rules. A save that names no tantrum still has it. | saving.stet |
-| A win is added to its own month's list of suppers, and to no other's. | saving.stet |
-| The page starts a month over only after its question has been answered yes, and starts the month that was then chosen. Which buttons give those answers is only tested. | app.stet, new_month.stet |
+| Nothing changes the palace but the decrees in the statute book, the cuts and moves in the diary, and the tantrum. A game never changes its month. | books.stet, game.stet |
+| Loading a save never hangs. It gives a game that's in the save's month and keeps all of these rules. If the save names no tantrum, the tantrum is unused. | saving.stet |
+| Recording a win adds it to that month's records, and changes no other month's. That every win gets recorded, with the right month and day, is only tested. | saving.stet |
+| The page starts over only after a yes to "Start a new month?". Which buttons count as yes, that the new month is the one chosen, and that nothing else erases a month are only tested. This proof relies on Stet's experimental model of a page. | app.stet, new_month.stet |
 
 The rules' code is also proved never to panic or overflow. The proofs assume that memory and time don't run out.
-
-Apart from the last, which relies on Stet's experimental model of a page, they stop at the rules' files. They take the tables of chores, prices and fusses as given, and they say nothing of what the page passes to a rule, or draws from its answer.
 
 ## What's checked as it runs
 
