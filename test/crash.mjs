@@ -1,0 +1,64 @@
+#!/usr/bin/env node
+// Whatever was done five seconds before the browser is killed comes back.
+import { readFileSync } from "node:fs"
+import { Browser, sleep } from "./support/browser.mjs"
+
+const figures = "#month, #day, #cookies, #nap, .damaged"
+const februarys_record = "label:has([value=february]) small"
+const won_february = readFileSync("site/src/golden/won_february.json", "utf8")
+
+async function play_days(browser, days) {
+  for (let presses = 0; presses < days * 3; presses++) await browser.click("#advance")
+}
+
+async function crash(browser) {
+  await sleep(5000)
+  await browser.kill()
+  await browser.launch()
+}
+
+// Chromium writes its first change to disk within seconds, and then waits for up to a minute.
+async function crash_on_day_10() {
+  const browser = await Browser.start()
+  await browser.open()
+  await play_days(browser, 1)
+  await sleep(7000)
+  await play_days(browser, 8)
+  await crash(browser)
+  return browser
+}
+
+async function days_come_back() {
+  const browser = await crash_on_day_10()
+  await browser.open()
+  await browser.expect(figures, "January | 10 of 30 | 286 | 1:25")
+}
+
+async function a_win_and_a_new_month_come_back() {
+  const browser = await Browser.start({ reign: won_february.replace(`"days_played":28`, `"days_played":27`) })
+  await browser.open()
+  await browser.expect(figures, "February | 28 of 30 | 75 | 6:17")
+  await sleep(7000)
+  await browser.click("#advance")
+  await browser.click("#advance")
+  await browser.expect(".ending h2", "Supper is served!")
+  await crash(browser)
+
+  await browser.open()
+  await browser.expect("#cookies, .damaged, .ending h2", "392 | Supper is served!")
+  await browser.click("#advance")
+  await browser.expect(februarys_record, "Supper on day 28")
+  await browser.click("[value=march]")
+  await browser.click(".answers .primary")
+  await crash(browser)
+
+  await browser.open()
+  await browser.expect("#month, #day, #cookies, .damaged", "March | 1 of 30 | 50")
+  await browser.click("[aria-label='Start over']")
+  await browser.expect(februarys_record, "Supper on day 28")
+}
+
+const results = await Promise.allSettled([days_come_back(), a_win_and_a_new_month_come_back()])
+const failures = results.filter(result => result.status === "rejected")
+for (const failure of failures) console.error(failure.reason)
+process.exit(failures.length === 0 ? 0 : 1)
