@@ -40,6 +40,12 @@ Once a month, on a morning, the King may throw a tantrum that puts back any one 
 - The King howls for the rest of that morning, unless it's repealed.
 - A tape whose chore now waits for the other anyway, through other chores, can still be put back, though it couldn't be bought. It gains nothing that day, but may once the Queen has cut another.
 
+## Saving
+
+- **Whatever was done five seconds or more before a browser crash comes back,** records too, a moment after the page opens. Until then the page may show an earlier day, and a move that's made on it gives way. The last five seconds may be lost.
+- All tabs play one month. A tab that finds it has missed another's save takes that up in place of its own last move, and says so.
+- A damaged save loads as far as it can, under a notice. It's replaced only when the King plays on. If its month is impossible, none of it can be replayed, so the page shows the first day of January.
+
 ## Where the brief was silent
 
 - Each chore has its own crew of one to four servants, so chores never compete for a servant during an afternoon. A reassignment moves one servant from one crew to another.
@@ -48,8 +54,6 @@ Once a month, on a morning, the King may throw a tantrum that puts back any one 
 - The game is won on the first afternoon whose chores end at 6:00 or later.
 - A chore can have three fusses, and a wing three offices. Red tape is refused if the chore already waits for the other, even indirectly, since it could never do anything.
 - The page asks before it erases a month, even a finished one.
-- All tabs play one month. A tab that finds it has missed another's save takes that up in place of its own last move, and says so.
-- A damaged save loads as far as it can, under a notice. It's replaced only when the King plays on. If its month is impossible, none of it can be replayed, so the page shows the first day of January.
 - A tape that the Queen has cut is refused in her name, even if it would now also be a circle, a wait that's already there or too dear.
 - On a morning whose afternoon would win the month, the page says that the Queen will be too late, and names no cut.
 - Through the night, the timeline keeps the times of the afternoon that was played. A cut tape goes at once, and the chores move up in the morning.
@@ -59,7 +63,7 @@ Once a month, on a morning, the King may throw a tantrum that puts back any one 
 These rules are proved of the game's own code, for every way of playing. Three things that they all rely on are only tested:
 
 - **The page:** that a click reaches the right rule, that the answer is shown truly, and that decrees and tantrums are allowed only in the morning.
-- **Saving:** that a reload or a second tab brings back the same game. So it's only tested that a reload can't lose a decree, or give a second tantrum.
+- **Saving:** that a reload, a crash or a second tab brings back the same game. So it's only tested that a reload can't lose a decree, or give a second tantrum.
 - **The numbers,** such as each chore's work and each decree's price. The proofs take them as given.
 
 Below, "the palace" is every chore's work, paperwork, crew and waits. "The diary" is the game's record of each afternoon and night.
@@ -102,6 +106,7 @@ The rules' code is also proved never to panic or overflow. The proofs assume tha
 
 - The numbers: each chore's work, crew and prerequisites, what each decree costs and how many minutes it adds, which wing is half price, the first 50 cookies, the limits of three decrees and four servants, the 30 days, the order of the months and the hour of supper.
 - That a game loads as it was saved, for short and long months, and what becomes of a damaged save or of two tabs at once. The proof about loading would allow any decree, or the tantrum, to be dropped.
+- That play outlasts a crash. test/crash.mjs kills Chromium, and crash.tests takes local storage back to each earlier moment of a game. A power cut wasn't tried.
 - That old saves still load as they were played. site/src/golden has two long months, with every price, afternoon and move in them, and the chores that they start from. A save is replayed through the rules, so if old_saves.tests fails, the change would alter a month that a player has saved.
 - That every month can be won. A simple bargain hunter wins January on day 18, and the others on days 24 to 29. golden/year.txt has each afternoon and cut of those eleven months, which old_saves.tests holds them to. In January it loses without red tape, and so do three random players.
 - Which month is suggested next, which supper is shown as the earliest, and the days that the statute book gives for cuts and the tantrum.
@@ -111,7 +116,7 @@ The rules' code is also proved never to panic or overflow. The proofs assume tha
 
 ## The code
 
-The rules are the files in the table but app.stet and new_month.stet, with chores.stet, and have no vars or views. reign.stet holds the game and its clock, drafting.stet holds what's on the King's desk, and the views begin at app.stet.
+The rules are the files in the table but app.stet and new_month.stet, with chores.stet, and have no vars or views. reign.stet holds the game and its clock, backup.stet keeps its save through a crash, drafting.stet holds what's on the King's desk, and the views begin at app.stet.
 
 The page uses Stet's look, icons, dialogs, tabs, toasts, tooltips and shortcuts. It leaves out these parts:
 

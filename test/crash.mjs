@@ -34,6 +34,28 @@ async function days_come_back() {
   await browser.expect(figures, "January | 10 of 30 | 286 | 1:25")
 }
 
+// The page opens on the month as the crash left it, and a quick player can act on that.
+async function a_hasty_move_gives_way() {
+  const browser = await crash_on_day_10()
+  const press_at_once = () => new MutationObserver((_, observer) => {
+    if (!document.querySelector("#advance")) return
+    observer.disconnect()
+    window.day_of_move = document.querySelector("#day").textContent
+    document.querySelector("#advance").click()
+  }).observe(document, { childList: true, subtree: true })
+
+  await browser.send("Page.enable")
+  const script = await browser.send("Page.addScriptToEvaluateOnNewDocument", { source: `(${press_at_once})()` })
+  await browser.open()
+
+  // If the crash happened to take nothing, the move was a fair one.
+  const is_hasty = await browser.run(() => window.day_of_move) !== "10 of 30"
+  await browser.send("Page.removeScriptToEvaluateOnNewDocument", script)
+  await sleep(2000)
+  await browser.open()
+  await browser.expect("#day, .damaged", is_hasty ? "10 of 30" : "11 of 30")
+}
+
 async function a_win_and_a_new_month_come_back() {
   const browser = await Browser.start({ reign: won_february.replace(`"days_played":28`, `"days_played":27`) })
   await browser.open()
@@ -58,7 +80,30 @@ async function a_win_and_a_new_month_come_back() {
   await browser.expect(februarys_record, "Supper on day 28")
 }
 
-const results = await Promise.allSettled([days_come_back(), a_win_and_a_new_month_come_back()])
+// There's room for the save, but not always for its backup.
+async function an_old_backup_undoes_nothing() {
+  const browser = await Browser.start()
+  for (let room = 50; room <= 170; room += 30) {
+    await browser.store({ filler: "", reign: `{"days_played":8}` })
+    await browser.open()
+    await play_days(browser, 1)
+    await browser.run(room => {
+      for (let step = 1 << 23; step >= 1; step >>= 1) {
+        try { localStorage.filler += "x".repeat(step) } catch {}
+      }
+
+      localStorage.filler = localStorage.filler.slice(room)
+    }, room)
+
+    await browser.click("#fuss")
+    await play_days(browser, 1)
+    await browser.open()
+    await browser.expect("#day", "11 of 30")
+  }
+}
+
+const tests = [days_come_back, a_hasty_move_gives_way, a_win_and_a_new_month_come_back, an_old_backup_undoes_nothing]
+const results = await Promise.allSettled(tests.map(test => test()))
 const failures = results.filter(result => result.status === "rejected")
 for (const failure of failures) console.error(failure.reason)
 process.exit(failures.length === 0 ? 0 : 1)

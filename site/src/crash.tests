@@ -1,7 +1,7 @@
 // test/crash.mjs kills a real browser. These tests do to local storage what that does: they take it
 // back to how it was at an earlier moment.
 import test_tabs { BrowserTab, css, open_blank_tab }
-import ./helpers { read, start_month }
+import ./helpers { play_days, read }
 
 with test_tabs
 
@@ -27,7 +27,7 @@ fn everything(tab: BrowserTab) -> Text {
   seen
 }
 
-type Step = fuss | repeal | afternoon | january | march | write_to_disk | crash
+type Step = fuss | repeal | afternoon | january | march
 
 fn play(tab: BrowserTab, step: Step) {
   match step {
@@ -37,9 +37,11 @@ fn play(tab: BrowserTab, step: Step) {
       tab.click("Refuse to nap!")
       tab.reload()
     }
-    :january => start_month(tab, :january)
-    :march => start_month(tab, :march)
-    :write_to_disk | :crash => {}
+    :january | :march => {
+      tab.click("Start over")
+      tab.click(css("input[value={step.name}]"))
+      tab.click(css(".answers .primary"))
+    }
   }
 }
 
@@ -57,20 +59,36 @@ fn open_at(start: Start) -> BrowserTab {
   tab
 }
 
-test "a crash changes nothing, however much of the play had reached the disk" (
-  start: Start,
-  steps: [Step; 5],
-) {
+const steps: List<Step> = [:fuss, :repeal, :afternoon, :march, :fuss, :afternoon, :january]
+
+test "a crash after any step changes nothing, however much of the play had reached the disk" {
   set_time_limit(5m)
-  tab = open_at(start)
-  var disk = write_to_disk(tab)
-  for step in steps.list() + [Step.crash] {
+  tab = open_at(each(Start.new_player, Start.about_to_win, Start.damaged))
+  steps_on_disk = each(0..steps.size)
+  for step in steps[..steps_on_disk] { play(tab, step) }
+  disk = write_to_disk(tab)
+  for step in steps[steps_on_disk..] {
     play(tab, step)
-    if step == :write_to_disk { disk = write_to_disk(tab) }
-    if step == :crash {
-      before = everything(tab)
-      crash(tab, disk)
-      expect everything(tab) == before
-    }
+    before = everything(tab)
+    crash(tab, disk)
+    expect everything(tab) == before
   }
+}
+
+test "what a tab on an earlier release has saved since isn't taken for a crash" {
+  tab = open_at(:about_to_win)
+  play(tab, :afternoon)
+  is_heard = each(true, false)
+  tab.store(:local, "reign", `{"month":"february","days_played":0}`, is_heard: is_heard)
+  tab.store(:local, "wins", `{"days":[18,17]}`, is_heard: is_heard)
+  tab.reload()
+  expect everything(tab).starts_with("February | 1 of 30 | 50 | 1:30 | Supper on day 17 | No")
+}
+
+test "a backup never replaces a save that was damaged since" {
+  tab = open_at(:new_player)
+  play_days(tab, 1)
+  tab.store(:local, "reign", "crumbs")
+  tab.reload()
+  expect tab.count(css(".damaged")) == 1 and tab.stored(:local, "reign") == "crumbs"
 }

@@ -1,6 +1,7 @@
 // The game that's being played, and how far through the day the page has got.
 import storage
 import widgets/toasts
+import ./backup { back_up }
 import ./books { is_cut }
 import ./decrees { Decree }
 import ./game { Game, Refusal, TantrumRefusal }
@@ -12,7 +13,7 @@ import ./time_to_spare { time_to_spare }
 
 pub type Phase = morning | afternoon | night | ended
 
-live saved = storage.slot("reign", Save {}, on.outside_change: follow_other_tab())
+live saved = storage.slot("reign", Save {}, on.outside_change: take_up_save())
 live wins = storage.slot("wins", Wins {})
 
 // A day is played all at once, and then acted out, so that nothing can interrupt it halfway.
@@ -70,7 +71,10 @@ pub fn begin_afternoon() {
   @replayed = @latest
   @latest.play_day()
   (month, day) = (@latest.month, @latest.day())
-  if keep() and @latest.is_won() { @wins.change(it => it.add(month, day)) }
+  if keep() and @latest.is_won() {
+    @wins.change(it => it.add(month, day))
+    back_up()
+  }
 }
 
 pub fn end_afternoon() {
@@ -104,15 +108,18 @@ fn keep() -> ignorable Bool {
     may_replace
   })
 
-  if not is_kept {
-    follow_other_tab()
+  if is_kept {
+    back_up()
+  } else {
+    take_up_save()
     toasts.show("The month had moved on in another tab, so that wasn't done.")
   }
 
   is_kept
 }
 
-fn follow_other_tab() {
+// The save has come from another tab, or come back after a crash.
+fn take_up_save() {
   end_replay()
   @latest = @saved.value.load()
 }
