@@ -1,7 +1,7 @@
 #!/usr/bin/env node
 // Whatever was done five seconds before the browser is killed comes back.
 import { readFileSync } from "node:fs"
-import { Browser, sleep } from "./support/browser.mjs"
+import { Browser, run_tests, sleep } from "./support/browser.mjs"
 
 const figures = "#month, #day, #cookies, #nap, .damaged"
 const februarys_record = "label:has([value=february]) small"
@@ -102,8 +102,4 @@ async function an_old_backup_undoes_nothing() {
   }
 }
 
-const tests = [days_come_back, a_hasty_move_gives_way, a_win_and_a_new_month_come_back, an_old_backup_undoes_nothing]
-const results = await Promise.allSettled(tests.map(test => test()))
-const failures = results.filter(result => result.status === "rejected")
-for (const failure of failures) console.error(failure.reason)
-process.exit(failures.length === 0 ? 0 : 1)
+await run_tests([days_come_back, a_hasty_move_gives_way, a_win_and_a_new_month_come_back, an_old_backup_undoes_nothing])

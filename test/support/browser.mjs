@@ -39,6 +39,14 @@ process.on("exit", () => {
 })
 for (const signal of ["SIGINT", "SIGTERM"]) process.on(signal, () => process.exit(1))
 
+// Runs them side by side, and ends the script.
+export async function run_tests(tests) {
+  const results = await Promise.allSettled(tests.map(test => test()))
+  const failures = results.filter(result => result.status === "rejected")
+  for (const failure of failures) console.error(failure.reason)
+  process.exit(failures.length === 0 ? 0 : 1)
+}
+
 // A browser with one tab, and a profile of its own that outlasts a crash.
 export class Browser {
   #profile = mkdtempSync(join(profiles, "profile-"))
