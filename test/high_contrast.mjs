@@ -4,13 +4,13 @@
 import assert from "node:assert/strict"
 import { readFileSync } from "node:fs"
 import { run_tests } from "./support/browser.mjs"
-import { contrast, in_forced_colors, measure } from "./support/sight.mjs"
+import { contrast, in_forced_colors, measure_marks, measure_words } from "./support/sight.mjs"
 
 const won_february = readFileSync("site/src/golden/won_february.json", "utf8")
 const february_after = days => won_february.replace(`"days_played":28`, `"days_played":${days}`)
 
 async function seen(browser, selector) {
-  return (await measure(browser, selector)).filter(mark => mark.contrast >= 3)
+  return (await measure_marks(browser, selector)).filter(mark => mark.contrast >= 3)
 }
 
 async function the_timeline_is_drawn(browser) {
@@ -33,7 +33,7 @@ async function the_timeline_is_drawn(browser) {
   const servants = await seen(browser, ".chore .servant")
   const crew = row => servants.filter(servant => servant.row === row).length
   assert.deepEqual([servants.length, crew("inspect_pillows"), crew("catch_king")], [50, 1, 3])
-  const [name] = await measure(browser, "#inspect_pillows .name")
+  const [name] = await measure_words(browser, "#inspect_pillows .name")
   assert.ok(name.contrast >= 4.5, "the selected row's name is faint")
 
   await browser.store({ reign: february_after(27) })
@@ -43,6 +43,47 @@ async function the_timeline_is_drawn(browser) {
   }
 }
 
-await run_tests(["dark", "light"].map(scheme => async () => {
-  await the_timeline_is_drawn(await in_forced_colors(scheme))
-}))
+// A mark is any element that takes up room and has no text, but for icons and the palace's picture,
+// which keeps its own colors. Returns a selector for each kind.
+function kinds_of_mark(within) {
+  return [...document.querySelectorAll(`:is(${within}) :not(#palace *, svg:not(.month, .layer *), svg *:not(.month *, .layer *))`)]
+    .filter(element => !element.textContent && element.getBoundingClientRect().width + element.getBoundingClientRect().height > 0)
+    .filter(element => !element.closest(".toasts, .sr-only"))
+    .map(element => element.hasAttribute("class") ? `[class="${element.getAttribute("class")}"]` : element.tagName)
+}
+
+// Each has a save, what to press, and the part of the page that's new.
+const screens = [
+  [february_after(27), ["#red-tape"], ".page"],
+  [february_after(24), [], ".damaged, .status-bar, aside"],
+  [february_after(24), ["#advance", "#advance"], "h1, .speech, aside"],
+  [february_after(28), [], "aside"],
+  [february_after(27), ["[role=tab]:nth-child(3)"], "aside"],
+  [`{"days_played":1,"decrees":[{"day":1,"decree":{"fuss":"make_bed"}}]}`, ["[role=tab]:nth-child(2)"], "aside"],
+  [`{}`, ["#red-tape", "#draw_curtains"], "dialog"],
+  [`{}`, ["[aria-label='Start over']"], "dialog"],
+  [`{}`, ["[aria-label='How to play']"], "dialog"],
+]
+
+async function everything_can_be_seen(browser) {
+  const faint = new Set(), kinds = new Set()
+  for (const [reign, presses, within] of screens) {
+    await browser.store({ reign })
+    await browser.open()
+    for (const selector of presses) await browser.click(selector)
+    for (const word of await measure_words(browser, within)) {
+      if (word.contrast < 4.5) faint.add(`"${word.text}"`)
+    }
+
+    for (const kind of await browser.run(kinds_of_mark, within)) {
+      if (!kinds.has(kind) && (await seen(browser, `:is(${within}) ${kind}`)).length === 0) faint.add(kind)
+      kinds.add(kind)
+    }
+  }
+
+  assert.ok(faint.size === 0, `These can't be seen: ${[...faint].join(", ")}`)
+}
+
+await run_tests(["dark", "light"].flatMap(scheme =>
+  [the_timeline_is_drawn, everything_can_be_seen].map(test => async () => test(await in_forced_colors(scheme)))
+))
