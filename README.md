@@ -10,6 +10,8 @@ Pick a chore on the timeline, where the longest chain is gold, and spend cookies
 
 Then refuse to nap, collect a cookie a minute, and see what Nanny and the Queen do overnight. Repeal takes back the day's decrees, and a tantrum, one at a time. The month is saved in the browser, and "How to play" lists the keys.
 
+In high contrast, the timeline takes the theme's colors. The longest chain is then solid in its highlight color, the other bars are outlined, and red tape is dashed. The picture of the palace keeps its own colors.
+
 It's written in Stet, whose pages are experimental. It has only been tried in Chromium, and these commands need Node 22.15 or later.
 
     stet run --watch
@@ -112,6 +114,7 @@ The rules' code is also proved never to panic or overflow. The proofs assume tha
 - Which month is suggested next, which supper is shown as the earliest, and the days that the statute book gives for cuts and the tantrum.
 - All that the page shows and does, such as drawing in gold the chores that have no time to spare. Page tests read back its figures and drawings, and win a whole month by clicking. The artwork was checked only by eye.
 - That the timeline outlines only a decree that the desk is offering, that Tab reaches every tooltip, and that nothing covers the chore that has the focus in a narrow window.
+- That the page's words and the timeline's marks can be seen in high contrast, dark and light. test/high_contrast.mjs measures their pixels in Chromium's forced colors. Telling the legend's marks apart was checked by eye, and Windows itself wasn't tried.
 - That the pin covers none of the ruler's labels, and that in a wide window the red tape's prompt keeps to the status bar, in place of the way to supper, so that the Queen's forecast can be read. In a narrow one it floats at the foot, and the rows scroll clear of it.
 
 ## The code

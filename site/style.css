@@ -60,6 +60,21 @@ h1, h2 { font-family: var(--font-heading); font-variant-numeric: lining-nums; le
   .advice { padding-inline: 0.4rem; font-size: 0.9rem }
 }
 
+/* The drawings on the board take the theme's colors. The picture of the palace keeps its own. */
+@media (forced-colors: active) {
+  .board :is(.chore, .legend, svg) {
+    --ink: CanvasText;
+    --faint-ink: CanvasText;
+    --rule: GrayText;
+    --gold: Highlight;
+    --dark-gold: Highlight;
+    --tape: LinkText;
+    --royal: CanvasText;
+  }
+
+  .damaged { border: 2px solid }
+}
+
 @media (prefers-reduced-motion: reduce) {
   *, *::before { animation: none !important; transition: none !important }
 }

@@ -57,7 +57,7 @@ const screens = [
   [february_after(27), ["#red-tape"], ".page"],
   [february_after(24), [], ".damaged, .status-bar, aside"],
   [february_after(24), ["#advance", "#advance"], "h1, .speech, aside"],
-  [february_after(28), [], "aside"],
+  [february_after(28), [], ".status-bar, aside"],
   [february_after(27), ["[role=tab]:nth-child(3)"], "aside"],
   [`{"days_played":1,"decrees":[{"day":1,"decree":{"fuss":"make_bed"}}]}`, ["[role=tab]:nth-child(2)"], "aside"],
   [`{}`, ["#red-tape", "#draw_curtains"], "dialog"],

@@ -83,3 +83,9 @@ h2 { margin: 0 auto 0 0; font-size: 1.15rem }
   .outcome { padding-inline: 0.35rem; font-size: 0.66rem }
   .price { position: static; display: flex; gap: 0.2rem; align-items: center; width: 100%; height: 1.5rem; border-radius: 1rem; box-shadow: none }
 }
+
+@media (forced-colors: active) {
+  .decree[aria-pressed="true"] { forced-color-adjust: auto; border: 3px solid Highlight; color: ButtonText }
+  .matters, .price { border: 1px solid }
+  .too-dear { border-style: dashed }
+}

@@ -10,3 +10,8 @@ svg { position: absolute; inset: 0; width: 100%; height: 100%; overflow: visible
 
 .taut { stroke: var(--dark-gold); stroke-width: 2 }
 .tape { stroke: var(--tape); stroke-width: 3 }
+
+@media (forced-colors: active) {
+  .wait:not(.taut, .tape) { stroke: CanvasText }
+  .tape { stroke-width: 4; stroke-dasharray: 6 2 }
+}

@@ -61,3 +61,8 @@
   border-right: 0;
   border-radius: 1.2rem 0 0 1.2rem;
 }
+
+@media (forced-colors: active) {
+  .tag { forced-color-adjust: auto; background: Canvas; color: CanvasText }
+  .matters, .prompt { border: 1px solid }
+}

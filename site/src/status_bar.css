@@ -49,3 +49,10 @@ button:focus-visible { outline: 2px solid white; outline-offset: 2px }
   dd { font-size: 1.15rem }
   .buttons { width: 100% }
 }
+
+@media (forced-colors: active) {
+  .status-bar { border-bottom: 1px solid }
+  progress { forced-color-adjust: none; --gold: Highlight; border: 1px solid CanvasText; background: none }
+  #advance { border: 2px solid }
+  .repeal:disabled { border-color: GrayText; color: GrayText; opacity: 1 }
+}

@@ -135,3 +135,22 @@
   .pin span { translate: -70% }
   .mark:not(:nth-child(4n + 1)) span { display: none }
 }
+
+/* Forced colors would remove these backgrounds, so they're drawn here in the theme's colors. A theme
+   may have few hues, so the marks also differ in shape. */
+@media (forced-colors: active) {
+  .timeline { --hatching: repeating-linear-gradient(135deg, Canvas 0 2px, CanvasText 2px 4px) }
+  .chore, .legend i { forced-color-adjust: none; outline-color: Highlight }
+  .chore { border: 0 }
+  .chore:hover, .chore[aria-pressed="true"] { background: color-mix(in srgb, CanvasText 12%, transparent) }
+  .wing-name { outline: 1px solid }
+  .mark { border-left: 1px dotted GrayText }
+  .pin span { border: 1px solid }
+  .legend { border-color: CanvasText }
+  .bar { background: color-mix(in srgb, CanvasText 20%, Canvas); outline: 1px solid CanvasText }
+  .slack, .spare { background: GrayText; opacity: 1 }
+  .slack { inset-block: calc(50% - 1.5px) }
+  .spare { height: 3px }
+  .seal { outline: 1px solid Canvas }
+  .tape { height: 4px; border-radius: 0; background: repeating-linear-gradient(90deg, var(--tape) 0 6px, Canvas 6px 8px) }
+}
