@@ -56,3 +56,84 @@ test "a tantrum that can't be read is left out, and so is unused" {
   tab.click("Statute book")
   expect tab.count(css(".statutes s")) == unused
 }
+
+// The tantrum comes between two of day 10's decrees, and the tape after it costs 200 in place
+// of 80.
+const sound_decrees: List<Text> = [
+  `{"day":2,"decree":{"red_tape":["light_stove","draw_curtains"]}}`,
+  `{"day":10,"decree":{"fuss":"gather_down"}}`,
+  `{"day":10,"decree":{"red_tape":["gather_down","sing_lullaby"]}}`,
+]
+
+const tantrum_fields = `"day":10,"chore":"light_stove","need":"draw_curtains"`
+
+fn february(decrees: [Text], tantrum: Str) -> Text {
+  `{"month":"february","days_played":9,"decrees":[`
+    + decrees.join(",")
+    + `],"tantrum":`
+    + tantrum
+    + `}`
+}
+
+fn tantrum_in_turn(turn: Int) -> Text { "\{\"turn\":{turn},{tantrum_fields}}" }
+
+// Every line of the statute book, and the figures at each step of repealing today's.
+fn whole_story(tab: BrowserTab) -> List<Text> {
+  tab.click("Statute book")
+  var story: List<Text> = [read(tab, "#month, #day, #cookies, #nap, .statutes li")]
+  while tab.is_enabled("Repeal") {
+    tab.click("Repeal")
+    story.push(read(tab, "#cookies, #nap"))
+  }
+
+  story
+}
+
+fn junk() -> Text {
+  each(
+    `{"day":10,"decree":{"red_tape":["make_bed","make_tea"]}}`,
+    `{"day":10,"decree":{"red_tape":["make_bed"]}}`,
+    `{"day":10,"decree":{"pardon":"make_bed"}}`,
+    `{"day":1e99,"decree":{"fuss":"make_bed"}}`,
+    `{"day":10,"day":10,"decree":{"fuss":"\ud800"}}`,
+    `{}`,
+    `7`,
+    "[".repeat(200) + "]".repeat(200),
+  )
+}
+
+test "wherever a decree can't be read, the month is the one that was saved without it" {
+  set_time_limit(3m)
+  at = each(0..=3)
+  var decrees = sound_decrees
+  decrees.insert(at, junk())
+  tab = open_save(february(sound_decrees, tantrum_in_turn(2)))
+  expect tab.count(css(".damaged")) == 0
+  expected = whole_story(tab)
+  tab.store(:local, "reign", february(decrees, tantrum_in_turn(if at <= 2 { 3 } else { 2 })))
+  tab.reload()
+  expect tab.count(css(".damaged")) == 1 and whole_story(tab) == expected
+}
+
+test "whatever is wrong with a tantrum, the month is the one that was saved without it" {
+  set_time_limit(3m)
+  tab = open_save(february(sound_decrees, "null"))
+  expect tab.count(css(".damaged")) == 0
+  expected = whole_story(tab)
+  tab.store(:local, "reign", february(sound_decrees, junk()))
+  tab.reload()
+  expect tab.count(css(".damaged")) == 1 and whole_story(tab) == expected
+}
+
+test "only a save that's cut short, or has no readable month or count of days, is wholly lost" {
+  whole = february(sound_decrees + [`null`], "null")
+  lost = "January | 1 of 30 | 50 | 1:31"
+  (text, expected) = each(
+    (whole.first_bytes(whole.size - 1), lost),
+    (whole.replace("february", "smarch"), lost),
+    (whole.replace(`"days_played":9`, `"days_played":"9"`), lost),
+    (`{"month":"february","days_played":1,"decrees":"crumbs"}`, "February | 2 of 30 | 80 | 1:29"),
+  )
+
+  expect figures(open_save(text)) == "{expected} | damaged"
+}
