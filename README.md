@@ -46,7 +46,8 @@ Once a month, on a morning, the King may throw a tantrum that puts back any one 
 
 - **Whatever was done five seconds or more before a browser crash comes back,** records too, a moment after the page opens. Until then the page may show an earlier day, and a move that's made on it gives way. The last five seconds may be lost.
 - All tabs play one month. A tab that finds it has missed another's save takes that up in place of its own last move, and says so.
-- A damaged save loads as far as it can, under a notice. It's replaced only when the King plays on. If its month is impossible, none of it can be replayed, so the page shows the first day of January.
+- A damaged save loads under a notice, and is replaced only when the King plays on or starts over. Each decree or tantrum that can't be read, or that the rules refuse, is left out, and the rest is replayed.
+- **A save that's cut short or otherwise isn't JSON, or whose month or count of days can't be read, gives the first day of January,** under the notice.
 
 ## Where the brief was silent
 
@@ -94,6 +95,7 @@ Below, "the palace" is every chore's work, paperwork, crew and waits. "The diary
 | The jar holds the first 50 cookies, plus all that was earned, less all that was spent, and is never in debt. | game.stet |
 | Nothing changes the palace but the decrees in the statute book, the cuts and moves in the diary, and the tantrum. A game never changes its month. | books.stet, game.stet |
 | Loading a save never hangs. It gives a game that's in the save's month and keeps all of these rules. If the save names no tantrum, the tantrum is unused. | saving.stet |
+| A save whose text can all be read is taken as it is, and any other is marked as damaged or refused. What's salvaged from it, and that the mark brings up the notice, are only tested. | saving.stet |
 | Recording a win adds it to that month's records, and changes no other month's. That every win gets recorded, with the right month and day, is only tested. | saving.stet |
 | The page starts over only after a yes to "Start a new month?". Which buttons count as yes, that the new month is the one chosen, and that nothing else erases a month are only tested. This proof relies on Stet's experimental model of a page. | app.stet, new_month.stet |
 

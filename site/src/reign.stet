@@ -7,13 +7,13 @@ import ./decrees { Decree }
 import ./game { Game, Refusal, TantrumRefusal }
 import ./months { Month }
 import ./queen { Tape, is_queens_day }
-import ./saving { Save, Wins, save }
+import ./saving { Save, Wins, read_save, save }
 import ./schedule { Schedule }
 import ./time_to_spare { time_to_spare }
 
 pub type Phase = morning | afternoon | night | ended
 
-live saved = storage.slot("reign", Save {}, on.outside_change: take_up_save())
+live saved = storage.slot("reign", Save {}, from_text: read_save, on.outside_change: take_up_save())
 live wins = storage.slot("wins", Wins {})
 
 // A day is played all at once, and then acted out, so that nothing can interrupt it halfway.

@@ -2,7 +2,7 @@
 // hold a circle or a cookie that wasn't earned.
 must not panic
 
-import json { Json }
+import json { Json, RawJson }
 import ./chores { Chore }
 import ./decrees { Decree }
 import ./game { Game, days_in_month }
@@ -10,19 +10,65 @@ import ./months { Month }
 import ./queen { Tape }
 
 pub data SavedDecree { day: Int, decree: Decree }
+SavedDecree is Json
 
 // `turn` is how many of the save's decrees came before it, which matters to prices and repeals.
 pub data SavedTantrum { day: Int, turn: Int, chore: Chore, need: Chore }
+SavedTantrum is Json
 
-// A save from before there were months is January's.
+// A save from before there were months is January's. `is_partial` says that some of its text
+// couldn't be read.
 pub data Save {
   month: Month = :january,
   days_played: Int = 0,
   decrees: List<SavedDecree> = [],
   tantrum: SavedTantrum? = none,
+  is_partial: Bool = false,
 }
 
-pub Save is Json
+pub Save is Json { skip is_partial }
+
+// A save whose decrees and tantrum are still to be read.
+data Outline is Json {
+  month: Month = :january,
+  days_played: Int = 0,
+  decrees: RawJson? = none,
+  tantrum: RawJson? = none,
+}
+
+// Leaves out each decree or tantrum that can't be read. Returns none if the text isn't whole, or if
+// its month or its count of days can't be read.
+pub fn read_save(text: Str) -> Save? {
+  // A save that can be read is taken as it is, and no other is passed off as whole.
+  claim if json.try_decode<Save>(text) is some(whole) {
+    result == whole
+  } else if result is some(salvaged) {
+    salvaged.is_partial
+  }
+
+  if json.try_decode<Save>(text) is some(whole) { return whole }
+  outline = try json.try_decode<Outline>(text)
+  entries = read_part<List<RawJson>>(outline.decrees) else []
+  var decrees = List<SavedDecree>(), tantrum = read_part<SavedTantrum>(outline.tantrum)
+  for entry in entries {
+    if json.try_decode<SavedDecree>(entry.text()) is some(decree) {
+      decrees.push(decree)
+    } else if edit tantrum is some(saved) and saved.turn > decrees.size {
+      // One decree fewer now comes before the tantrum.
+      saved.turn -= 1
+    }
+  }
+
+  Save {
+    month: outline.month,
+    days_played: outline.days_played,
+    decrees,
+    tantrum,
+    is_partial: true,
+  }
+}
+
+fn read_part<T: Json + Owned>(part: RawJson?) -> T? { json.try_decode<T>((try part).text()) }
 
 // The day on which each month that was won reached supper. `days` has January's, as it did before
 // there were other months.
