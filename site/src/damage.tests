@@ -137,3 +137,24 @@ test "only a save that's cut short, or has no readable month or count of days, i
 
   expect figures(open_save(text)) == "{expected} | damaged"
 }
+
+const with_circle = taped_february + `,{"day":3,"decree":{"red_tape":["wake_cow","milk_cow"]}}]}`
+
+fn expect_notice_in_view(tab: BrowserTab, width: Int, height: Int) {
+  notice = tab.bounding_box(css(".damaged"))
+  expect 0.0 <= notice.x and notice.x + notice.width <= F64(width)
+  expect 0.0 <= notice.y and notice.y + notice.height <= F64(height)
+  others = tab.bounding_boxes(css("aside, .status-bar, button, h1, .speech"))
+  expect others.count(other => other.overlaps(notice)) == 0
+}
+
+test "on a small phone, the whole notice can be read as the page opens" {
+  set_time_limit(2m)
+  (width, height) = each((360, 640), (320, 560), (844, 390))
+  tab = open_blank_tab()
+  tab.resize(width, height)
+  tab.store(:local, "reign", with_circle)
+  tab.visit("/")
+  expect figures(tab) == "February | 10 of 30 | 304 | 1:25 | damaged"
+  expect_notice_in_view(tab, width, height)
+}
