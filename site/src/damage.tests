@@ -1,5 +1,5 @@
 // What the page makes of a save that it can't wholly read.
-import test_tabs { BrowserTab, css, open_blank_tab }
+import test_tabs { BrowserTab, css, open_blank_tab, wait }
 import ./helpers { play_days, read }
 
 with test_tabs
@@ -157,4 +157,29 @@ test "on a small phone, the whole notice can be read as the page opens" {
   tab.visit("/")
   expect figures(tab) == "February | 10 of 30 | 304 | 1:25 | damaged"
   expect_notice_in_view(tab, width, height)
+}
+
+// These are on both sides of each width and height at which the layout changes.
+test "the whole notice is in view in any window, whatever the King's papers hold" {
+  set_time_limit(3m)
+  tab = open_save(each("crumbs", with_circle, `{"days_played":31}`))
+  for width in [320, 568, 703, 704, 767, 768, 959, 960, 1920] {
+    for height in [280, 390, 543, 544, 560, 1080] {
+      tab.resize(width, height)
+      expect_notice_in_view(tab, width, height)
+    }
+  }
+}
+
+test "the notice is in view even if the page had been scrolled" {
+  set_time_limit(2m)
+  tab = open_save(taped_february + "]}")
+  tab.resize(360, 640)
+  tab.click("Taste the milk")
+  expect tab.bounding_box(css("#palace")).y < 0.0
+  is_heard = each(false, true)
+  tab.store(:local, "reign", with_circle, is_heard: is_heard)
+  if not is_heard { tab.reload() }
+  wait(1s)
+  expect_notice_in_view(tab, 360, 640)
 }
