@@ -46,7 +46,7 @@ Once a month, on a morning, the King may throw a tantrum that puts back any one 
 
 - **Whatever was done five seconds or more before a browser crash comes back,** records too, a moment after the page opens. Until then the page may show an earlier day, and a move that's made on it gives way. The last five seconds may be lost.
 - All tabs play one month. A tab that finds it has missed another's save takes that up in place of its own last move, and says so.
-- A damaged save loads under a notice, and is replaced only when the King plays on or starts over. Each decree or tantrum that can't be read, or that the rules refuse, is left out, and the rest is replayed.
+- A damaged save loads under a notice at the top of the page, and is replaced only when the King plays on or starts over. Each decree or tantrum that can't be read, or that the rules refuse, is left out, and the rest is replayed.
 - **A save that's cut short or otherwise isn't JSON, or whose month or count of days can't be read, gives the first day of January,** under the notice.
 
 ## Where the brief was silent
@@ -117,6 +117,7 @@ The rules' code is also proved never to panic or overflow. The proofs assume tha
 - All that the page shows and does, such as drawing in gold the chores that have no time to spare. Page tests read back its figures and drawings, and win a whole month by clicking. The artwork was checked only by eye.
 - That the timeline outlines only a decree that the desk is offering, that Tab reaches every tooltip, and that nothing covers the chore that has the focus in a narrow window.
 - That the page's words and the timeline's marks can be seen in high contrast, dark and light. test/high_contrast.mjs measures their pixels in Chromium's forced colors. Telling the legend's marks apart was checked by eye, and Windows itself wasn't tried.
+- That the damaged save's notice is wholly in view as the page opens, in windows from 320 by 280 up.
 - That the pin covers none of the ruler's labels, and that in a wide window the red tape's prompt keeps to the status bar, in place of the way to supper, so that the Queen's forecast can be read. In a narrow one it floats at the foot, and the rows scroll clear of it.
 
 ## The code

@@ -32,6 +32,8 @@ html { scroll-padding-block: 4.5rem }
 
 h1, h2 { font-family: var(--font-heading); font-variant-numeric: lining-nums; letter-spacing: 0 }
 
+.masthead { position: relative }
+
 .board {
   display: grid;
   grid-template-columns: minmax(0, 1fr) 23.5rem;
@@ -44,7 +46,7 @@ h1, h2 { font-family: var(--font-heading); font-variant-numeric: lining-nums; le
 
 .advice { grid-column: 1 / -1; max-width: none; margin: 0; font: italic 1.02rem/1.3 var(--font-heading) }
 .advice b { color: var(--royal); font-style: normal }
-.damaged { grid-column: 1 / -1; max-width: none; margin: 0; padding: 0.4rem 0.75rem; border-radius: 8px; background: var(--tape); color: white }
+.damaged { max-width: none; margin: 0; padding: 0.4rem max(1rem, 50% - 43rem); background: var(--tape); color: white }
 .paper { background: var(--paper); border: 1px solid var(--rule); border-radius: 12px }
 
 .page dialog { width: 34rem; border: 4px double #d9c391; background: var(--paper); color: var(--ink) }

@@ -17,16 +17,13 @@ claim before reign.start_over(month) { new_month.choose returned some(month) }
 
 view Page() {
   <div class="page light" on.keydown={help.press(event)}>
-    <Scene/>
-    <Help/>
+    if reign.is_save_damaged { <DamageNotice/> }
+    <div class="masthead">
+      <Scene/>
+      <Help/>
+    </div>
     <StatusBar/>
     <main class="board">
-      if reign.is_save_damaged {
-        <p class="damaged" role="alert">
-          "The saved month is damaged, or is from another version of the game, so some or all of it "
-          "is missing here. Playing on will replace it."
-        </p>
-      }
       <p class="advice"><b>"The Chancellor: "</b> "“{advice(reign.game)}”"</p>
       <Timeline/>
       <Sidebar/>
@@ -37,4 +34,18 @@ view Page() {
     <toasts.ToastList/>
     <tooltips.Tooltips/>
   </div>
+}
+
+// It's the only warning before the save is replaced, so it comes first, where nothing floats.
+view DamageNotice() {
+  task come_into_view {
+    // A reload first puts the page back where it was scrolled.
+    _ = await Window.next_frame()
+    Window.scroll_to("damaged")
+  }
+
+  <p id="damaged" class="damaged" role="alert">
+    "The saved month is damaged, or is from another version of the game, so some or all of it "
+    "is missing here. Playing on will replace it."
+  </p>
 }
