@@ -183,3 +183,19 @@ test "the notice is in view even if the page had been scrolled" {
   wait(1s)
   expect_notice_in_view(tab, 360, 640)
 }
+
+test "starting over in January replaces a save that can't be read, and leaves the records" {
+  text = each(`{"month":"february","days_pl`, `{"month":"smarch","days_played":4}`)
+  tab = open_save(text)
+  tab.store(:local, "wins", `{"days":[18]}`)
+  tab.click("Start over")
+  tab.click("Cancel")
+  expect tab.count(css(".damaged")) == 1 and tab.stored(:local, "reign") == text
+  tab.click("Start over")
+  tab.click("Abdicate")
+  expect figures(tab) == "January | 1 of 30 | 50 | 1:31"
+  tab.reload()
+  expect figures(tab) == "January | 1 of 30 | 50 | 1:31"
+  tab.click("Start over")
+  expect read(tab, "label:has([value=january]) small") == "Supper on day 18"
+}
