@@ -1,6 +1,9 @@
 // What the page makes of a save that it can't wholly read.
+import json
 import test_tabs { BrowserTab, css, open_blank_tab, wait }
-import ./helpers { play_days, read }
+import ./helpers { play_days, read, start_month }
+import ./months { Month }
+import ./saving { Save }
 
 with test_tabs
 
@@ -198,4 +201,28 @@ test "starting over in January replaces a save that can't be read, and leaves th
   expect figures(tab) == "January | 1 of 30 | 50 | 1:31"
   tab.click("Start over")
   expect read(tab, "label:has([value=january]) small") == "Supper on day 18"
+}
+
+// Each kind of damage leaves January's first day, which is the hardest to tell from a new month.
+test "however a save was damaged, and whenever, starting over saves just the month that's chosen" {
+  set_time_limit(3m)
+  text = each("", "crumbs", `{"decrees":[7]}`, `{"tantrum":7}`, `{"days_played":-1}`)
+  month = each(Month.january, Month.march)
+  tab = open_save(`{}`)
+  tab.store(:local, "reign", text)
+  if each(true, false) { tab.reload() }
+  expect tab.count(css(".damaged")) == 1
+  start_month(tab, month)
+  expect tab.stored(:local, "reign") == json.encode(Save { month })
+  expect read(tab, "#month, #day, .damaged") == "{month.title} | 1 of 30"
+}
+
+test "a save that's damaged under an open month is replaced by the next move" {
+  set_time_limit(3m)
+  tab = open_save(`{"days_played":1,"decrees":[{"day":2,"decree":{"fuss":"make_bed"}}]}`)
+  tab.store(:local, "reign", "crumbs", is_heard: each(true, false))
+  (presses, days_played): (List<Text>, Int) = each((["Repeal"], 1), (["Start over", "Abdicate"], 0))
+  for target in presses { tab.click(target) }
+  expect tab.stored(:local, "reign") == json.encode(Save { days_played })
+  expect tab.count(css(".damaged")) == 0
 }
