@@ -217,6 +217,14 @@ test "however a save was damaged, and whenever, starting over saves just the mon
   expect read(tab, "#month, #day, .damaged") == "{month.title} | 1 of 30"
 }
 
+test "starting over replaces damage that a new January hasn't heard of" {
+  tab = open_save(`{}`)
+  tab.store(:local, "reign", "crumbs", is_heard: false)
+  start_month(tab, :january)
+  tab.reload()
+  expect figures(tab) == "January | 1 of 30 | 50 | 1:31"
+}
+
 test "a save that's damaged under an open month is replaced by the next move" {
   set_time_limit(3m)
   tab = open_save(`{"days_played":1,"decrees":[{"day":2,"decree":{"fuss":"make_bed"}}]}`)

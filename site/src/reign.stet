@@ -1,4 +1,5 @@
 // The game that's being played, and how far through the day the page has got.
+import json
 import storage
 import widgets/toasts
 import ./backup { back_up }
@@ -109,6 +110,9 @@ fn keep() -> ignorable Bool {
   })
 
   if is_kept {
+    // The slot writes nothing if its value is unchanged, though that may stand for damaged text.
+    text = json.encode(next)
+    if Storage.get(:local, "reign") != text { _ = Storage.set(:local, "reign", text) }
     back_up()
   } else {
     take_up_save()
