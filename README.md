@@ -38,13 +38,14 @@ Once a month, on a morning, the King may throw a tantrum that puts back any one 
 - The tape is the same tape as before. It's drawn, counts toward the next tape's price, and keeps its first age for the Queen's ties. If she cuts it again, it's gone for the month.
 - Its line in the statute book gives the days of each cut and of the tantrum, and is struck through only while it lies cut. A tantrum isn't a decree, and isn't counted as one.
 - Repeal takes it back that morning, in its turn among the day's decrees, and it can then be thrown again. It's saved with the month, and a save that names none still has its tantrum.
-- **A tantrum can't close a circle.** If tape that was bought since the cut runs the other way, that pick is refused and the tantrum stays unused. The rule that chores never wait in a circle outranks "any one tape".
+- **A tantrum can't close a circle.** If tape that was bought since the cut runs the other way, that pick is refused and the tantrum stays unused. The rule that chores never wait in a circle outranks "any one tape". A tape gives no warning that it would bar a tantrum.
 - The King howls for the rest of that morning, unless it's repealed.
 - A tape whose chore now waits for the other anyway, through other chores, can still be put back, though it couldn't be bought. It gains nothing that day, but may once the Queen has cut another.
 
 ## Saving
 
 - **Whatever was done five seconds or more before a browser crash comes back,** records too, a moment after the page opens. Until then the page may show an earlier day, and a move that's made on it gives way. The last five seconds may be lost.
+- Releases are never rolled back, so a save needn't open in an earlier one.
 - All tabs play one month. A tab that finds it has missed another's save takes that up in place of its own last move, and says so.
 - A damaged save loads under a notice at the top of the page, and is replaced only when the King plays on or starts over. Each decree or tantrum that can't be read, or that the rules refuse, is left out, and the rest is replayed.
 - **A save that's cut short or otherwise isn't JSON, or whose month or count of days can't be read, gives the first day of January,** under the notice.
@@ -55,11 +56,19 @@ Once a month, on a morning, the King may throw a tantrum that puts back any one 
 - If no move would save any time, Nanny makes none. Of moves that save the same, she takes the servant from the chore with the most time to spare. She makes no move after the last afternoon.
 - Chores are timed to the second, and the part of a minute at the end earns nothing.
 - The game is won on the first afternoon whose chores end at 6:00 or later.
-- A chore can have three fusses, and a wing three offices. Red tape is refused if the chore already waits for the other, even indirectly, since it could never do anything.
+- A chore can have three fusses, and a wing three offices. Red tape is refused if the chore already waits for the other, even indirectly, and even though it could back up a tape that the Queen cuts.
 - The page asks before it erases a month, even a finished one.
 - A tape that the Queen has cut is refused in her name, even if it would now also be a circle, a wait that's already there or too dear.
 - On a morning whose afternoon would win the month, the page says that the Queen will be too late, and names no cut.
 - Through the night, the timeline keeps the times of the afternoon that was played. A cut tape goes at once, and the chores move up in the morning.
+
+## Known limits
+
+- Damaged records get no notice. The calendar shows none, and the next win becomes the only one.
+- If storage fills up at a win, the month may be saved without its record, which stays missing.
+- On a phone that's held sideways, the King's papers come after all 32 rows.
+- A screen reader is told the day, the nap and the jar, but not of the Queen's cut or Nanny's move. A chore's row gives it only the chore's name.
+- Late in a month, a narrow timeline hides some fusses' seals, and the ruler's labels can run together.
 
 ## What's proved
 

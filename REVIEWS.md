@@ -1,5 +1,7 @@
 # Reviews
 
+The five bugs below have been fixed, and the owner has settled the questions. README.md says what holds today.
+
 ## 2027-01-08, at a725474
 
 Two small bugs, both in the notice for a damaged save. None was found in the rules, or in a sound save.
