@@ -44,10 +44,10 @@ Once a month, on a morning, the King may throw a tantrum that puts back any one 
 
 ## Saving
 
-- **Whatever was done five seconds or more before a browser crash comes back,** records too, a moment after the page opens. Until then the page may show an earlier day, and a move that's made on it gives way. The last five seconds may be lost.
+- **Whatever was done five seconds or more before a browser crash comes back,** records too, a moment after the page opens. Until then the page may show an earlier day, and a move that's made on it gives way. The last five seconds may be lost, and so may up to a minute if storage is full.
 - Releases are never rolled back, so a save needn't open in an earlier one.
 - All tabs play one month. A tab that finds it has missed another's save takes that up in place of its own last move, and says so.
-- A damaged save loads under a notice at the top of the page, and is replaced only when the King plays on or starts over. Each decree or tantrum that can't be read, or that the rules refuse, is left out, and the rest is replayed.
+- A damaged save loads under a notice at the top of the page, and is replaced only when the King plays on, which includes a repeal, or starts over. Each decree or tantrum that can't be read, or that the rules refuse, is left out, and the rest is replayed.
 - **A save that's cut short or otherwise isn't JSON, or whose month or count of days can't be read, gives the first day of January,** under the notice.
 
 ## Where the brief was silent

@@ -263,7 +263,7 @@ test "a damaged save is reported, and left as it is until the King plays on" wit
   whole = json.encode(early_month)
   text = each(
     whole.first_bytes(40),
-    whole.replace("make_bed", "make_tea"),
+    whole.replace("make_bed", "make_tea").replace(`"days_played":2`, `"days_played":3`),
     whole.replace(`"days_played":2`, `"days_played":1`),
     `{"days_played":-1}`,
     whole.replace("january", "smarch"),
@@ -279,6 +279,17 @@ test "a damaged save is reported, and left as it is until the King plays on" wit
   presses: List<Text> = each(["Refuse to nap!"], ["Start over", "Abdicate", css("#fuss")])
   for target in presses { tab.click(target) }
   expect tab.count(css(".damaged")) == 0
+}
+
+test "repealing a decree that a damaged save still has is playing on" with test_tabs {
+  text = json.encode(early_month).replace("make_bed", "make_tea")
+  tab = open_tab("/")
+  tab.store(:local, "reign", text)
+  tab.reload()
+  expect tab.count(css(".damaged")) == 1 and tab.stored(:local, "reign") == text
+  tab.press("ctrl+z")
+  expect tab.count(css(".damaged")) == 0
+  expect tab.stored(:local, "reign") == json.encode(Save { days_played: 2 })
 }
 
 test "a sound save is never called damaged, in either tab, saved or not" with test_tabs {
