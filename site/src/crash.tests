@@ -1,11 +1,10 @@
 // test/crash.mjs kills a real browser. These tests do to local storage what that does: they take it
 // back to how it was at an earlier moment.
-import test_tabs { BrowserTab, css, open_blank_tab }
-import ./helpers { play_days, read }
+import test_tabs { BrowserTab, css, open_tab }
+import ./helpers { open_save, play_days, read }
+import ./sample_saves { won_february, wound_back }
 
 with test_tabs
-
-const won_february: Str = embed "golden/won_february.json"
 
 type Disk = Map<Text, Text?>
 
@@ -45,25 +44,17 @@ fn play(tab: BrowserTab, step: Step) {
   }
 }
 
-type Start = new_player | about_to_win | damaged
-
-fn open_at(start: Start) -> BrowserTab {
-  tab = open_blank_tab()
-  if start != :new_player {
-    eve = won_february.replace(`"days_played":28`, `"days_played":27`)
-    tab.store(:local, "reign", if start == :damaged { eve.first_bytes(40) } else { eve })
-    tab.store(:local, "wins", `{"days":[18]}`)
-  }
-
-  tab.visit("/")
-  tab
-}
+const eve_of_a_win = wound_back(won_february, 27)
+const januarys_record = `{"days":[18]}`
 
 const steps: List<Step> = [:fuss, :repeal, :afternoon, :march, :fuss, :afternoon, :january]
 
 test "a crash after any step changes nothing, however much of the play had reached the disk" {
   set_time_limit(5m)
-  tab = open_at(each(Start.new_player, Start.about_to_win, Start.damaged))
+
+  // The player is new, is about to win, or has a damaged save.
+  saved: Text? = each(none, eve_of_a_win, eve_of_a_win.first_bytes(40))
+  tab = if saved is some(text) { open_save(text, records: januarys_record) } else { open_tab("/") }
   steps_on_disk = each(0..steps.size)
   for step in steps[..steps_on_disk] { play(tab, step) }
   disk = write_to_disk(tab)
@@ -76,7 +67,7 @@ test "a crash after any step changes nothing, however much of the play had reach
 }
 
 test "what a tab on an earlier release has saved since isn't taken for a crash" {
-  tab = open_at(:about_to_win)
+  tab = open_save(eve_of_a_win, records: januarys_record)
   play(tab, :afternoon)
   is_heard = each(true, false)
   tab.store(:local, "reign", `{"month":"february","days_played":0}`, is_heard: is_heard)
@@ -86,7 +77,7 @@ test "what a tab on an earlier release has saved since isn't taken for a crash" 
 }
 
 test "a backup never replaces a save that was damaged since" {
-  tab = open_at(:new_player)
+  tab = open_tab("/")
   play_days(tab, 1)
   tab.store(:local, "reign", "crumbs")
   tab.reload()

@@ -2,7 +2,7 @@
 import json
 import test_tabs { css, open_tab }
 import ./balance { winning_game }
-import ./helpers { play_days, read, start_month, tape, with_taped_stove }
+import ./helpers { open_save, play_afternoon, play_days, read, start_month, tape, with_taped_stove }
 import ./saving { Save, save }
 
 with test_tabs
@@ -75,8 +75,7 @@ test "the forecast, and then the report, give her cut and Nanny's move, each wit
     == "157 | 1:46"
       + " | The Queen comes tonight. As things stand, she would save 19 min by cutting {stove_tape}."
       + " | After that cut, Nanny will save 1 min 30 s by moving {move}."
-  tab.click("Refuse to nap!")
-  tab.click("Skip ahead")
+  play_afternoon(tab)
   expect read(tab, ".earned, .snip, .overnight")
     == "+46 cookies | Snip! The Queen cuts {stove_tape}. That saves her 19 min."
       + " | By candlelight, Nanny moves {move}. That saves her 1 min 30 s."
@@ -84,18 +83,15 @@ test "the forecast, and then the report, give her cut and Nanny's move, each wit
   expect read(tab, ".threat b") == "The Queen comes on day 10."
 
   // The next night isn't hers.
-  tab.click("Refuse to nap!")
-  tab.click("Skip ahead")
+  play_afternoon(tab)
   expect tab.count(css(".snip")) == 0
 }
 
 test "she comes even when there's nothing worth cutting" {
-  tab = open_tab("/")
-  tab.store(:local, "reign", `{"month":"february","days_played":4}`)
+  tab = open_save(`{"month":"february","days_played":4}`)
   tape(tab, "Light the night-light", "Wake the cow")
   expect read(tab, ".threat") == "The Queen comes tonight. As things stand, she would cut nothing."
-  tab.click("Refuse to nap!")
-  tab.click("Skip ahead")
+  play_afternoon(tab)
   expect read(tab, ".snip")
     == "The Queen comes with her scissors, but no cut would save her a second, so she cuts nothing."
   tab.click("Wake up")
@@ -112,20 +108,17 @@ test "in January no Queen is forecast, and none comes" {
 }
 
 test "she's forecast on the morning of her last visit, and not after it" {
-  tab = open_tab("/")
-  tab.store(:local, "reign", `{"month":"june","days_played":24}`)
+  tab = open_save(`{"month":"june","days_played":24}`)
   expect read(tab, ".threat b") == "The Queen comes tonight."
   play_days(tab, 1)
   expect tab.count(css(".threat")) == 0
 }
 
 test "no cut is forecast when the afternoon will win the month, and January follows December" {
-  tab = open_tab("/")
-  tab.store(:local, "reign", json.encode(Save { ..save(winning_game(:december)), days_played: 24 }))
+  tab = open_save(json.encode(Save { ..save(winning_game(:december)), days_played: 24 }))
   expect read(tab, ".threat")
     == "The Queen is due on the night of day 25, but supper will come first."
-  tab.click("Refuse to nap!")
-  tab.click("Skip ahead")
+  play_afternoon(tab)
   expect read(tab, "#day, .ending h2") == "25 of 30 | Supper is served!"
   tab.click("Statute book")
   expect tab.count(css(".statutes s")) == 4

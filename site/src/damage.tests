@@ -1,46 +1,32 @@
 // What the page makes of a save that it can't wholly read.
 import json
-import test_tabs { BrowserTab, css, open_blank_tab, wait }
-import ./helpers { play_days, read, start_month }
+import test_tabs { BrowserTab, css, wait }
+import ./helpers { open_save, play_days, read, start_month, status }
 import ./months { Month }
+import ./sample_saves { february, stove_decree, stove_tantrum, taped_february }
 import ./saving { Save }
 
 with test_tabs
 
-fn open_save(text: Str) -> BrowserTab {
-  tab = open_blank_tab()
-  tab.store(:local, "reign", text)
-  tab.visit("/")
-  tab
-}
-
-fn figures(tab: BrowserTab) -> Text {
-  read(tab, "#month, #day, #cookies, #nap")
-    + if tab.count(css(".damaged")) == 0 { "" } else { " | damaged" }
-}
-
-const taped_february = `{"month":"february","days_played":9,"decrees":[`
-  + `{"day":2,"decree":{"red_tape":["light_stove","draw_curtains"]}}`
-
 test "a decree with an unknown chore is left out, and stays saved until the King plays on" {
-  text = taped_february + `,{"day":9,"decree":{"fuss":"light_stov"}}]}`
+  text = taped_february(9, later_decrees: [`{"day":9,"decree":{"fuss":"light_stov"}}`])
   tab = open_save(text)
-  expect figures(tab) == "February | 10 of 30 | 304 | 1:25 | damaged"
+  expect status(tab) == "February | 10 of 30 | 304 | 1:25 | damaged"
   tab.reload()
-  expect figures(tab) == "February | 10 of 30 | 304 | 1:25 | damaged"
+  expect status(tab) == "February | 10 of 30 | 304 | 1:25 | damaged"
   expect tab.stored(:local, "reign") == text
   play_days(tab, 1)
   expect read(tab, "#day, #cookies, .damaged") == "11 of 30 | 329"
 }
 
 test "the decrees and the tantrum that follow an unknown wing are kept" {
-  tab = open_save(
-    taped_february
-      + `,{"day":3,"decree":{"office":"dungeon"}},{"day":4,"decree":{"fuss":"make_bed"}}],`
-      + `"tantrum":{"day":6,"turn":3,"chore":"light_stove","need":"draw_curtains"}}`
-  )
+  decrees: List<Text> = [
+    `{"day":3,"decree":{"office":"dungeon"}}`,
+    `{"day":4,"decree":{"fuss":"make_bed"}}`,
+  ]
 
-  expect figures(tab) == "February | 10 of 30 | 366 | 1:41 | damaged"
+  tab = open_save(taped_february(9, later_decrees: decrees, tantrum: stove_tantrum(6, 3)))
+  expect status(tab) == "February | 10 of 30 | 366 | 1:41 | damaged"
   expect tab.count(css(".unused")) == 0
   tab.click("Statute book")
   expect tab.count(css(".statutes li")) == 2 and tab.count(css(".statutes s")) == 0
@@ -54,8 +40,8 @@ test "a tantrum that can't be read is left out, and so is unused" {
     (`"turn":1,"chore":"light_stove"`, "378 | 1:39", 0),
   )
 
-  tab = open_save(taped_february + `],"tantrum":{"day":6,` + fields + `,"need":"draw_curtains"}}`)
-  expect figures(tab) == "February | 10 of 30 | {expected}" and tab.count(css(".unused")) == unused
+  tab = open_save(taped_february(9, tantrum: `{"day":6,` + fields + `,"need":"draw_curtains"}`))
+  expect status(tab) == "February | 10 of 30 | {expected}" and tab.count(css(".unused")) == unused
   tab.click("Statute book")
   expect tab.count(css(".statutes s")) == unused
 }
@@ -63,22 +49,10 @@ test "a tantrum that can't be read is left out, and so is unused" {
 // The tantrum comes between two of day 10's decrees, and the tape after it costs 200 in place
 // of 80.
 const sound_decrees: List<Text> = [
-  `{"day":2,"decree":{"red_tape":["light_stove","draw_curtains"]}}`,
+  stove_decree,
   `{"day":10,"decree":{"fuss":"gather_down"}}`,
   `{"day":10,"decree":{"red_tape":["gather_down","sing_lullaby"]}}`,
 ]
-
-const tantrum_fields = `"day":10,"chore":"light_stove","need":"draw_curtains"`
-
-fn february(decrees: [Text], tantrum: Str) -> Text {
-  `{"month":"february","days_played":9,"decrees":[`
-    + decrees.join(",")
-    + `],"tantrum":`
-    + tantrum
-    + `}`
-}
-
-fn tantrum_in_turn(turn: Int) -> Text { "\{\"turn\":{turn},{tantrum_fields}}" }
 
 // Every line of the statute book, and the figures at each step of repealing today's.
 fn whole_story(tab: BrowserTab) -> List<Text> {
@@ -110,26 +84,27 @@ test "wherever a decree can't be read, the month is the one that was saved witho
   at = each(0..=3)
   var decrees = sound_decrees
   decrees.insert(at, junk())
-  tab = open_save(february(sound_decrees, tantrum_in_turn(2)))
+  tab = open_save(february(9, sound_decrees, tantrum: stove_tantrum(10, 2)))
   expect tab.count(css(".damaged")) == 0
   expected = whole_story(tab)
-  tab.store(:local, "reign", february(decrees, tantrum_in_turn(if at <= 2 { 3 } else { 2 })))
+  tantrum = stove_tantrum(10, if at <= 2 { 3 } else { 2 })
+  tab.store(:local, "reign", february(9, decrees, tantrum: tantrum))
   tab.reload()
   expect tab.count(css(".damaged")) == 1 and whole_story(tab) == expected
 }
 
 test "whatever is wrong with a tantrum, the month is the one that was saved without it" {
   set_time_limit(3m)
-  tab = open_save(february(sound_decrees, "null"))
+  tab = open_save(february(9, sound_decrees, tantrum: "null"))
   expect tab.count(css(".damaged")) == 0
   expected = whole_story(tab)
-  tab.store(:local, "reign", february(sound_decrees, junk()))
+  tab.store(:local, "reign", february(9, sound_decrees, tantrum: junk()))
   tab.reload()
   expect tab.count(css(".damaged")) == 1 and whole_story(tab) == expected
 }
 
 test "only a save that's cut short, or has no readable month or count of days, is wholly lost" {
-  whole = february(sound_decrees + [`null`], "null")
+  whole = february(9, sound_decrees + [`null`], tantrum: "null")
   lost = "January | 1 of 30 | 50 | 1:31"
   (text, expected) = each(
     (whole.first_bytes(whole.size - 1), lost),
@@ -138,10 +113,11 @@ test "only a save that's cut short, or has no readable month or count of days, i
     (`{"month":"february","days_played":1,"decrees":"crumbs"}`, "February | 2 of 30 | 80 | 1:29"),
   )
 
-  expect figures(open_save(text)) == "{expected} | damaged"
+  expect status(open_save(text)) == "{expected} | damaged"
 }
 
-const with_circle = taped_february + `,{"day":3,"decree":{"red_tape":["wake_cow","milk_cow"]}}]}`
+const with_circle =
+  taped_february(9, later_decrees: [`{"day":3,"decree":{"red_tape":["wake_cow","milk_cow"]}}`])
 
 fn expect_notice_in_view(tab: BrowserTab, width: Int, height: Int) {
   notice = tab.bounding_box(css(".damaged"))
@@ -154,11 +130,8 @@ fn expect_notice_in_view(tab: BrowserTab, width: Int, height: Int) {
 test "on a small phone, the whole notice can be read as the page opens" {
   set_time_limit(2m)
   (width, height) = each((360, 640), (320, 560), (844, 390))
-  tab = open_blank_tab()
-  tab.resize(width, height)
-  tab.store(:local, "reign", with_circle)
-  tab.visit("/")
-  expect figures(tab) == "February | 10 of 30 | 304 | 1:25 | damaged"
+  tab = open_save(with_circle, window: (width, height))
+  expect status(tab) == "February | 10 of 30 | 304 | 1:25 | damaged"
   expect_notice_in_view(tab, width, height)
 }
 
@@ -176,7 +149,7 @@ test "the whole notice is in view in any window, whatever the King's papers hold
 
 test "the notice is in view even if the page had been scrolled" {
   set_time_limit(2m)
-  tab = open_save(taped_february + "]}")
+  tab = open_save(taped_february(9))
   tab.resize(360, 640)
   tab.click("Taste the milk")
   expect tab.bounding_box(css("#palace")).y < 0.0
@@ -189,16 +162,15 @@ test "the notice is in view even if the page had been scrolled" {
 
 test "starting over in January replaces a save that can't be read, and leaves the records" {
   text = each(`{"month":"february","days_pl`, `{"month":"smarch","days_played":4}`)
-  tab = open_save(text)
-  tab.store(:local, "wins", `{"days":[18]}`)
+  tab = open_save(text, records: `{"days":[18]}`)
   tab.click("Start over")
   tab.click("Cancel")
   expect tab.count(css(".damaged")) == 1 and tab.stored(:local, "reign") == text
   tab.click("Start over")
   tab.click("Abdicate")
-  expect figures(tab) == "January | 1 of 30 | 50 | 1:31"
+  expect status(tab) == "January | 1 of 30 | 50 | 1:31"
   tab.reload()
-  expect figures(tab) == "January | 1 of 30 | 50 | 1:31"
+  expect status(tab) == "January | 1 of 30 | 50 | 1:31"
   tab.click("Start over")
   expect read(tab, "label:has([value=january]) small") == "Supper on day 18"
 }
@@ -222,7 +194,7 @@ test "starting over replaces damage that a new January hasn't heard of" {
   tab.store(:local, "reign", "crumbs", is_heard: false)
   start_month(tab, :january)
   tab.reload()
-  expect figures(tab) == "January | 1 of 30 | 50 | 1:31"
+  expect status(tab) == "January | 1 of 30 | 50 | 1:31"
 }
 
 test "a save that's damaged under an open month is replaced by the next move" {

@@ -1,5 +1,5 @@
 import test_tabs { css, open_tab, wait }
-import ./helpers { play_days, read }
+import ./helpers { play_afternoon, play_days, read }
 
 with test_tabs
 
@@ -55,8 +55,7 @@ test "nothing can be decreed or repealed once the afternoon has begun" {
 
 test "a double click on Wake up doesn't throw away the next morning" {
   tab = open_tab("/")
-  tab.click("Refuse to nap!")
-  tab.click("Skip ahead")
+  play_afternoon(tab)
   tab.double_click(css("#advance"))
   wait(10s)
   expect read(tab, "#day, #cookies, #advance") == "2 of 30 | 81 | Refuse to nap!"

@@ -1,11 +1,10 @@
 import test_tabs { BrowserTab, becomes_true, css, open_tab }
 import ./balance { winning_game }
 import ./decrees { Decree }
-import ./helpers { play_days, read }
+import ./helpers { open_save, play_afternoon, play_days, read }
+import ./sample_saves { won_month }
 
 with test_tabs
-
-const won_month: Str = embed "golden/won_month.json"
 
 fn buy(tab: BrowserTab, decree: Decree) {
   targets: List<Text> = match decree {
@@ -31,8 +30,7 @@ test "a whole month can be won by clicking, and the record outlasts it" {
   expect read(tab, ".forecast") == "This afternoon is the last. Nanny can do no more."
   expect tab.count(css(".ribbon"))
     == plan.statutes.count(statute => statute.decree is :red_tape(_, _))
-  tab.click("Refuse to nap!")
-  tab.click("Skip ahead")
+  play_afternoon(tab)
   expect read(tab, "#cookies, .ending h2") == "{plan.cookies} | Supper is served!"
   expect tab.attribute(css(".king"), "data-mood") == "feasting"
 
@@ -66,9 +64,8 @@ test "a month of naps ends on the thirtieth day" {
 }
 
 test "a press that was meant for Skip ahead doesn't erase the month that ended under it" {
-  tab = open_tab("/")
+  tab = open_save(`{"days_played":29}`)
   tab.set_frame_rate(4)
-  tab.store(:local, "reign", `{"days_played":29}`)
   tab.click("Refuse to nap!")
   tab.focus("Skip ahead")
   expect becomes_true(10s, () => tab.is_visible("Begin a new month"))
@@ -78,8 +75,7 @@ test "a press that was meant for Skip ahead doesn't erase the month that ended u
 }
 
 test "a finished month is kept if the player thinks again, or presses Enter twice" {
-  tab = open_tab("/")
-  tab.store(:local, "reign", `{"days_played":30}`)
+  tab = open_save(`{"days_played":30}`)
   tab.press_in("Begin a new month", "enter")
   expect tab.is_visible("Start a new month?")
   if each(true, false) { tab.click("Cancel") } else { tab.press("enter") }
@@ -87,16 +83,12 @@ test "a finished month is kept if the player thinks again, or presses Enter twic
 }
 
 test "the record is the earliest of all the wins" {
-  tab = open_tab("/")
-  tab.store(:local, "wins", `{"days":[25,19,22]}`)
-  tab.store(:local, "reign", `{"days_played":30}`)
-  tab.reload()
+  tab = open_save(`{"days_played":30}`, records: `{"days":[25,19,22]}`)
   expect read(tab, ".ending small") == "Your earliest supper in January was on day 19."
 }
 
 test "the status bar and the pin speak of no nap after a win, but do after a loss" {
-  tab = open_tab("/")
-  tab.store(:local, "reign", won_month)
+  tab = open_save(won_month)
   expect read(tab, ".status-bar dt, .pin") == "January | Cookies | Chores done | Supper | Done 6:00"
   tab.store(:local, "reign", `{"days_played":30}`)
   expect read(tab, ".status-bar dt, .pin") == "January | Cookies | Nap at | Supper | Nap 1:25"

@@ -83,7 +83,7 @@ test "repealing today's decrees brings back the morning" (wishes: List<Decree>) 
   expect game == rich_game
 }
 
-fn figures(game: Game) -> Text {
+fn describe(game: Game) -> Text {
   "day {game.day()}, {game.cookies} cookies, nap at {clock_face(Schedule(game.palace).end)}"
 }
 
@@ -104,14 +104,14 @@ fn with_taped_stove(month: Month) -> Game {
 
 test "the Queen cuts after the afternoon is paid, and Nanny moves in the palace as cut" {
   var game = with_taped_stove(:february)
-  expect figures(game) == "day 5, 157 cookies, nap at 1:46"
+  expect describe(game) == "day 5, 157 cookies, nap at 1:46"
   expect game.diary.all(entry => entry.cut is none)
   tonight = game.forecast()
   expect tonight.cut == Cut { tape: stove_tape, saved: 19 * 60 }
   expect tonight.move == Reassignment { from: :light_stove, to: :evict_monsters }
   expect tonight.saved == 90
   game.play_day()
-  expect figures(game) == "day 6, 203 cookies, nap at 1:26" and game.diary.last() == tonight
+  expect describe(game) == "day 6, 203 cookies, nap at 1:26" and game.diary.last() == tonight
 }
 
 test "a cut tape can't be tied again, and is otherwise gone" {
@@ -119,7 +119,7 @@ test "a cut tape can't be tied again, and is otherwise gone" {
   game.play_day()
   expect game.enact(:red_tape(:light_stove, :draw_curtains)) fails Refusal.cut_by_queen
   game.enact(:red_tape(:light_stove, :evict_monsters))
-  expect figures(game) == "day 6, 123 cookies, nap at 1:45"
+  expect describe(game) == "day 6, 123 cookies, nap at 1:45"
   game.repeal()
   game.enact(:red_tape(:draw_curtains, :light_stove))
   expect game.cookies == 123
@@ -135,20 +135,20 @@ test "of two cuts that save the same, she cuts the older tape" {
   var game = after_idle_days(9, month: :february)
   expect game.cookies == 287
   for tape in tapes { game.enact(:red_tape(tape.chore, tape.need)) }
-  expect figures(game) == "day 10, 7 cookies, nap at 2:08"
+  expect describe(game) == "day 10, 7 cookies, nap at 2:08"
   game.play_day()
   expect game.diary[9].cut == Cut { tape: tapes[0], saved: 21 * 60 + 30 }
-  expect figures(game) == "day 11, 75 cookies, nap at {nap}" and next_tape_price(game) == 200
+  expect describe(game) == "day 11, 75 cookies, nap at {nap}" and next_tape_price(game) == 200
 }
 
 test "a cut saves little if another tape backs it up" {
   var game = after_idle_days(9, month: :february)
   game.enact(:red_tape(:hush_peacocks, :draw_curtains))
   game.enact(:red_tape(:light_stove, :draw_curtains))
-  expect figures(game) == "day 10, 7 cookies, nap at 1:50"
+  expect describe(game) == "day 10, 7 cookies, nap at 1:50"
   game.play_day()
   expect game.diary[9].cut == Cut { tape: stove_tape, saved: 15 } and game.diary[9].saved == 4 * 60
-  expect figures(game) == "day 11, 57 cookies, nap at 1:46"
+  expect describe(game) == "day 11, 57 cookies, nap at 1:46"
 }
 
 test "she leaves a tape that gains nothing" {
@@ -157,13 +157,13 @@ test "she leaves a tape that gains nothing" {
   game.enact(:red_tape(:light_lamp, :wake_cow))
   game.play_day()
   expect game.diary[4].cut is none and next_tape_price(game) == 200
-  expect figures(game) == "day 6, 107 cookies, nap at 1:25"
+  expect describe(game) == "day 6, 107 cookies, nap at 1:25"
 }
 
 test "she doesn't come in January" {
   var game = with_taped_stove(:january)
   game.play_day()
-  expect figures(game) == "day 6, 202 cookies, nap at 1:45" and game.tapes() == [stove_tape]
+  expect describe(game) == "day 6, 202 cookies, nap at 1:45" and game.tapes() == [stove_tape]
 }
 
 test "she doesn't come after an afternoon that wins the month" {
@@ -188,7 +188,7 @@ test "a tantrum puts a cut tape back for nothing, and it counts toward the next 
   var game = with_cut_stove(6)
   expect game.throw_tantrum(monsters_tape) fails TantrumRefusal.not_cut
   game.throw_tantrum(stove_tape)
-  expect figures(game) == "day 6, 203 cookies, nap at 1:49" and next_tape_price(game) == 200
+  expect describe(game) == "day 6, 203 cookies, nap at 1:49" and next_tape_price(game) == 200
   expect game.threatened_cut() == Cut { tape: stove_tape, saved: 23 * 60 }
   expect game.statutes == with_cut_stove(6).statutes
   expect game.enact(:red_tape(:light_stove, :draw_curtains)) fails Refusal.already_waits
@@ -215,12 +215,12 @@ test "a tantrum that's kept can't be repealed, and a second cut is for good" {
   game.throw_tantrum(stove_tape)
   game.play_day()
   game.repeal()
-  expect figures(game) == "day 7, 252 cookies, nap at 1:44" and not game.can_repeal()
+  expect describe(game) == "day 7, 252 cookies, nap at 1:44" and not game.can_repeal()
   for _ in 7..10 { game.play_day() }
-  expect figures(game) == "day 10, 378 cookies, nap at 1:39"
+  expect describe(game) == "day 10, 378 cookies, nap at 1:39"
   game.play_day()
   expect game.diary[9].cut == Cut { tape: stove_tape, saved: 6 * 60 }
-  expect figures(game) == "day 11, 417 cookies, nap at 1:29" and next_tape_price(game) == 80
+  expect describe(game) == "day 11, 417 cookies, nap at 1:29" and next_tape_price(game) == 80
   expect game.throw_tantrum(stove_tape) fails TantrumRefusal.used
   expect game.enact(:red_tape(:light_stove, :draw_curtains)) fails Refusal.cut_by_queen
 }
@@ -230,11 +230,11 @@ test "a tape that's put back keeps its first age for the Queen's ties" {
   expect game.cookies == 304
   game.enact(:red_tape(:gather_down, :sing_lullaby))
   game.throw_tantrum(stove_tape)
-  expect figures(game) == "day 10, 224 cookies, nap at 2:12" and next_tape_price(game) == 360
+  expect describe(game) == "day 10, 224 cookies, nap at 2:12" and next_tape_price(game) == 360
   expect game.tapes().map(tape => queen.time_saved(game.palace, tape)) == [1410, 1410]
   game.play_day()
   expect game.diary[9].cut?.tape == stove_tape and game.tapes().size == 1
-  expect figures(game) == "day 11, 296 cookies, nap at 1:46"
+  expect describe(game) == "day 11, 296 cookies, nap at 1:46"
 }
 
 test "a tape that's put back has its old place among its chore's waits" {
@@ -260,9 +260,9 @@ test "a tape can be put back though its chore now waits for the other anyway" {
   var game = with_cut_stove(10)
   game.enact(:red_tape(:light_stove, :find_sock))
   game.enact(:red_tape(:find_sock, :draw_curtains))
-  before = figures(game)
+  before = describe(game)
   game.throw_tantrum(stove_tape)
-  expect figures(game) == before and game.tapes().size == 3
+  expect describe(game) == before and game.tapes().size == 3
 }
 
 test "there's no tantrum in January, or once the month is over" {

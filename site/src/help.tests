@@ -1,5 +1,5 @@
 import test_tabs { css, open_tab }
-import ./helpers { play_days, read }
+import ./helpers { play_afternoon, play_days, read }
 
 with test_tabs
 
@@ -44,8 +44,7 @@ test "the keys decree nothing behind the help, or at night" {
   tab.click("How to play")
   tab.press("f")
   tab.click("We understand")
-  tab.click("Refuse to nap!")
-  tab.click("Skip ahead")
+  play_afternoon(tab)
   tab.press("f")
   tab.press("t")
   expect tab.count(css(".prompt")) == 0

@@ -1,15 +1,36 @@
-import test_tabs { BrowserTab, css, open_tab }
+import test_tabs { BrowserTab, css, open_blank_tab, open_tab }
 import ./months { Month }
 
 // The text of everything that matches, in one line.
 pub fn read(tab: BrowserTab, selector: Str) -> Text { tab.texts(css(selector)).join(" | ") }
 
+// The status bar's figures, and whether the damaged save's notice is up.
+pub fn status(tab: BrowserTab) -> Text {
+  read(tab, "#month, #day, #cookies, #nap")
+    + if tab.count(css(".damaged")) == 0 { "" } else { " | damaged" }
+}
+
+// Opens the page in a browser that already has this save, and these records.
+pub fn open_save(text: Str, records: Str? = none, window: (Int, Int)? = none) -> BrowserTab {
+  tab = open_blank_tab()
+  if window is some((width, height)) { tab.resize(width, height) }
+  tab.store(:local, "reign", text)
+  if records is some(wins) { tab.store(:local, "wins", wins) }
+  tab.visit("/")
+  tab
+}
+
 pub fn play_days(tab: BrowserTab, days: Int) {
   for _ in 0..days {
-    tab.click("Refuse to nap!")
-    tab.click("Skip ahead")
+    play_afternoon(tab)
     tab.click("Wake up")
   }
+}
+
+// Stops at the night, or at the month's ending.
+pub fn play_afternoon(tab: BrowserTab) {
+  tab.click("Refuse to nap!")
+  tab.click("Skip ahead")
 }
 
 // Gives up the month that's being played.

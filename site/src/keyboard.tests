@@ -1,10 +1,8 @@
 import test_tabs { BrowserTab, css, open_tab, role, wait }
-import ./helpers { play_days }
+import ./helpers { open_save, play_days }
+import ./sample_saves { last_morning, won_month }
 
 with test_tabs
-
-const won_month: Str = embed "golden/won_month.json"
-const last_morning: Str = embed "golden/last_morning.json"
 
 test "the hour of each day's nap can be read from the chart by keyboard" {
   tab = open_tab("/")
@@ -23,7 +21,6 @@ test "the hour of each day's nap can be read from the chart by keyboard" {
 
 test "Tab reaches every tooltip, on each of the King's papers and at the ending" {
   set_time_limit(3m)
-  tab = open_tab("/")
   (month, leaf) = each(
     (last_morning, "Today"),
     (last_morning, "Statute book"),
@@ -31,7 +28,7 @@ test "Tab reaches every tooltip, on each of the King's papers and at the ending"
     (won_month, "Today"),
   )
 
-  tab.store(:local, "reign", month)
+  tab = open_save(month)
   tab.click(leaf)
   tab.focus("How to play")
   var reached = Set<Text>()
@@ -60,10 +57,8 @@ fn hidden_rows(tab: BrowserTab) -> List<Text> {
 
 test "in a narrow window, none of the King's papers covers the chore that has the focus" {
   set_time_limit(3m)
-  tab = open_tab("/")
   (width, height) = each((360, 640), (800, 900), (740, 360))
-  tab.resize(width, height)
-  tab.store(:local, "reign", last_morning)
+  tab = open_save(last_morning, window: (width, height))
   for leaf in ["Today", "Statute book", "The month"] {
     tab.click(leaf)
     expect (leaf, hidden_rows(tab)) == (leaf, [])

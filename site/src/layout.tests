@@ -1,14 +1,14 @@
 // That nothing on the timeline hides anything else. These need a real browser's layout.
 import test_tabs { css, open_tab, wait }
+import ./helpers { open_save }
+import ./sample_saves { taped_february, won_month, wound_back }
 
 with test_tabs
 
 test "in a wide window, the red tape's prompt keeps to a gap in the status bar, however scrolled" {
   set_time_limit(2m)
-  tab = open_tab("/")
   (width, height) = each((1280, 720), (1280, 800), (960, 700), (1920, 900))
-  tab.resize(width, height)
-  tab.store(:local, "reign", `{"month":"september","days_played":24}`)
+  tab = open_save(`{"month":"september","days_played":24}`, window: (width, height))
   tab.click("Light the night-light")
   bar_height = tab.bounding_box(css(".status-bar")).height
   tab.press("t")
@@ -24,15 +24,11 @@ test "in a wide window, the red tape's prompt keeps to a gap in the status bar, 
   }
 }
 
-const queens_morning = `{"month":"february","days_played":9,"decrees":[`
-  + `{"day":2,"decree":{"red_tape":["light_stove","draw_curtains"]}},`
-  + `{"day":6,"decree":{"red_tape":["light_stove","evict_monsters"]}}]}`
+const monsters_decree = `{"day":6,"decree":{"red_tape":["light_stove","evict_monsters"]}}`
 
 test "at 1280 by 800, the Queen's forecast can be read while the red tape is held" {
   set_time_limit(2m)
-  tab = open_tab("/")
-  tab.resize(1280, 800)
-  tab.store(:local, "reign", queens_morning)
+  tab = open_save(taped_february(9, later_decrees: [monsters_decree]), window: (1280, 800))
   tab.click("Draw the curtains")
   tab.press("t")
   expect tab.has_text(css(".threat"), "The Queen comes tonight.")
@@ -44,14 +40,12 @@ test "at 1280 by 800, the Queen's forecast can be read while the red tape is hel
   expect tab.bounding_box(css("#palace")).y == 0.0 and threat.y + threat.height <= 800.0
 }
 
-const won_month: Str = embed "golden/won_month.json"
-
 test "the pin covers none of the ruler's labels, and is shown whole" {
   set_time_limit(3m)
   tab = open_tab("/")
   tab.resize(each(360, 720, 960, 1280), 800)
   for days in [0, 4, 9, 14, 16, 17, 18] {
-    tab.store(:local, "reign", won_month.replace(`"days_played":18`, "\"days_played\":{days}"))
+    tab.store(:local, "reign", wound_back(won_month, days))
     wait(1s)
     pin = tab.bounding_box(css(".pin span"))
     labels = tab.bounding_boxes(css(".mark span"))

@@ -1,10 +1,8 @@
 import test_tabs { BrowserTab, css, open_tab }
-import ./helpers { read, start_month }
+import ./helpers { open_save, play_afternoon, read, start_month }
+import ./sample_saves { won_february, won_month, wound_back }
 
 with test_tabs
-
-const won_month: Str = embed "golden/won_month.json"
-const won_february: Str = embed "golden/won_february.json"
 
 fn suggestion(tab: BrowserTab) -> Text { read(tab, ".calendar label:has(:checked) b") }
 
@@ -29,8 +27,7 @@ test "a new player starts in January, and can choose any month" {
 }
 
 test "a month that's unfinished or lost is suggested again, whatever was picked last time" {
-  tab = open_tab("/")
-  tab.store(:local, "reign", each(`{"month":"may"}`, `{"month":"may","days_played":30}`))
+  tab = open_save(each(`{"month":"may"}`, `{"month":"may","days_played":30}`))
   tab.click("Start over")
   expect suggestion(tab) == "May"
   tab.click(css("input[value=july]"))
@@ -41,10 +38,7 @@ test "a month that's unfinished or lost is suggested again, whatever was picked 
 }
 
 test "an old win is January's, February is suggested next, and declining changes nothing" {
-  tab = open_tab("/")
-  tab.store(:local, "reign", won_month)
-  tab.store(:local, "wins", `{"days":[18]}`)
-  tab.reload()
+  tab = open_save(won_month, records: `{"days":[18]}`)
   tab.click("Begin a new month")
   expect suggestion(tab) == "February"
   expect tab.texts(css(".calendar small"))
@@ -58,11 +52,8 @@ test "an old win is January's, February is suggested next, and declining changes
 }
 
 test "a win in February goes on February's record, and leaves January's" {
-  tab = open_tab("/")
-  tab.store(:local, "wins", `{"days":[18]}`)
-  tab.store(:local, "reign", won_february.replace(`"days_played":28`, `"days_played":27`))
-  tab.click("Refuse to nap!")
-  tab.click("Skip ahead")
+  tab = open_save(wound_back(won_february, 27), records: `{"days":[18]}`)
+  play_afternoon(tab)
   tab.reload()
   expect read(tab, ".damaged, .ending small") == "Your earliest supper in February was on day 28."
   tab.click("Begin a new month")
@@ -72,10 +63,11 @@ test "a win in February goes on February's record, and leaves January's" {
 }
 
 test "an ending shows its own month's earliest supper, and no other's" {
-  tab = open_tab("/")
+  tab = open_save(`{"month":"may","days_played":30}`)
+
+  // These come from another tab.
   wins = `[{"month":"may","day":29},{"month":"june","day":21},{"month":"may","day":26}]`
   tab.store(:local, "wins", `{"days":[18],"other_months":` + wins + `}`)
-  tab.store(:local, "reign", `{"month":"may","days_played":30}`)
   expect read(tab, ".ending small") == "Your earliest supper in May was on day 26."
   tab.store(:local, "reign", `{"month":"july","days_played":30}`)
   expect read(tab, ".ending h2, .ending small") == "Nanny wins the month"

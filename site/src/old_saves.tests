@@ -8,15 +8,14 @@ import ./books { Entry, Statute }
 import ./chores { Chore }
 import ./decrees { Decree }
 import ./game { Game }
-import ./helpers { read }
+import ./helpers { open_save, play_afternoon, read }
 import ./months { Month }
+import ./sample_saves { last_morning, won_month, wound_back }
 import ./saving { Save, save }
 import ./time_to_spare { time_to_spare }
 
 const first_chores: Str = embed "golden/chores.txt"
-const won_month: Str = embed "golden/won_month.json"
 const won_month_story: Str = embed "golden/won_month.txt"
-const last_morning: Str = embed "golden/last_morning.json"
 const last_morning_story: Str = embed "golden/last_morning.txt"
 const year: Str = embed "golden/year.txt"
 
@@ -109,9 +108,7 @@ test "every save is replayed at the same prices" {
 }
 
 test "the page opens an old save on its last morning, with two decrees to repeal" with test_tabs {
-  tab = open_tab("/")
-  tab.store(:local, "reign", last_morning)
-  tab.reload()
+  tab = open_save(last_morning)
   expect read(tab, "#day, #cookies, #nap") == "30 of 30 | 471 | 3:02"
   tab.click("Repeal")
   tab.click("Repeal")
@@ -119,39 +116,32 @@ test "the page opens an old save on its last morning, with two decrees to repeal
 }
 
 test "the page opens a month that was won at its ending" with test_tabs {
-  tab = open_tab("/")
-  tab.store(:local, "reign", won_month)
-  tab.reload()
+  tab = open_save(won_month)
   expect read(tab, "#day, #cookies, .ending h2") == "18 of 30 | 301 | Supper is served!"
 }
 
 test "late in a month, the night's report is that night's" with test_tabs {
-  tab = open_tab("/")
-  tab.store(:local, "reign", last_morning.replace(`"days_played":29`, `"days_played":25`))
-  tab.click("Refuse to nap!")
-  tab.click("Skip ahead")
+  tab = open_save(wound_back(last_morning, 25))
+  play_afternoon(tab)
   expect read(tab, ".report h2, .earned, .overnight")
     == "Asleep at 2:51 | +111 cookies"
       + " | By candlelight, Nanny moves a servant from “Dry the sheets” to “Muffle the bell”."
       + " That saves her 1 min."
   tab.click("Wake up")
   expect read(tab, "#day, #nap") == "27 of 30 | 2:50"
-  tab.click("Refuse to nap!")
-  tab.click("Skip ahead")
+  play_afternoon(tab)
   expect read(tab, ".overnight")
     == "Nanny paces all night, but finds no move that would save her a second."
 }
 
 test "a lost month ends with its latest nap, and its totals" with test_tabs {
-  tab = open_tab("/")
-  tab.store(:local, "reign", last_morning)
+  tab = open_save(last_morning)
   expect read(tab, ".forecast") == "This afternoon is the last. Nanny can do no more."
 
   // Without today's decrees, the latest nap is the 25th day's. Nanny found no move on six nights.
   tab.click("Repeal")
   tab.click("Repeal")
-  tab.click("Refuse to nap!")
-  tab.click("Skip ahead")
+  play_afternoon(tab)
   expect read(tab, ".ending p")
     == "The King napped every day, and never later than 2:57. | History will call him Otto the Well Rested."
   expect read(tab, ".totals dd") == "2,296 | 18 | 23"

@@ -1,7 +1,6 @@
 import test_tabs { css, open_tab, wait }
-import ./helpers { play_days, read }
-
-const won_month: Str = embed "golden/won_month.json"
+import ./helpers { open_save, play_days, read }
+import ./sample_saves { stove_tantrum, taped_february, won_month, wound_back }
 
 type Step = enact(Decree) | repeal | play_day
 
@@ -44,13 +43,7 @@ test "a forged save gets no circle, no free decree and no extra days" {
   expect game.statutes.is_empty() and game.diary.size == 30
 }
 
-// The Queen cut the stove's tape on day 5. These steps are few, so that they often meet.
-const cut_stove = Save {
-  month: :february,
-  days_played: 9,
-  decrees: [SavedDecree { day: 2, decree: :red_tape(:light_stove, :draw_curtains) }],
-}
-
+// These steps are few, so that they often meet.
 const tapes = [
   Tape { chore: :light_stove, need: :draw_curtains },
   Tape { chore: :draw_curtains, need: :light_stove },
@@ -62,7 +55,7 @@ type LateStep = fuss | buy(TapeIndex) | howl(TapeIndex) | repeal | play_day
 
 test "a game with a tantrum loads as it was saved" (steps: [LateStep; 8]) {
   set_time_limit(2m)
-  var game = cut_stove.load()
+  var game = json.decode<Save>(taped_february(9)).load()
   for step in steps {
     match step {
       :fuss => game.enact(:fuss(:light_stove)) catch _ { continue }
@@ -76,11 +69,10 @@ test "a game with a tantrum loads as it was saved" (steps: [LateStep; 8]) {
   expect json.decode<Save>(json.encode(save(game))).load() == game
 }
 
+const goose_decree = `{"day":10,"decree":{"red_tape":["gather_down","sing_lullaby"]}}`
+
 // Players have saves in this form, so it mustn't change.
-const with_tantrum = `{"month":"february","days_played":9,"decrees":[`
-  + `{"day":2,"decree":{"red_tape":["light_stove","draw_curtains"]}},`
-  + `{"day":10,"decree":{"red_tape":["gather_down","sing_lullaby"]}}],`
-  + `"tantrum":{"day":10,"turn":2,"chore":"light_stove","need":"draw_curtains"}}`
+const with_tantrum = taped_february(9, later_decrees: [goose_decree], tantrum: stove_tantrum(10, 2))
 
 test "a tantrum's turn is saved, since a tape that's bought after it costs more" {
   (turn, cookies) = each((2, 304 - 80), (1, 304 - 200))
@@ -99,8 +91,7 @@ test "a forged tantrum is left out, or put in a turn that it could have, under t
     (`"turn":2`, `"turn":3`, "2:12"),
   )
 
-  tab = open_tab("/")
-  tab.store(:local, "reign", with_tantrum)
+  tab = open_save(with_tantrum)
   expect read(tab, "#cookies, #nap") == "224 | 2:12" and tab.count(css(".damaged")) == 0
   tab.store(:local, "reign", with_tantrum.replace(from, to))
   expect read(tab, "#cookies, #nap") == "224 | {nap}" and tab.count(css(".damaged")) == 1
@@ -153,7 +144,7 @@ test "whatever a tab does to a month that has changed unheard, it takes up the s
   set_time_limit(3m)
 
   // The other tab has played on, repealed the decree, or started over.
-  (newer, figures) = each(
+  (newer, day_and_jar) = each(
     (`{"days_played":5,"decrees":[]}`, "6 of 30 | 186"),
     (`{"days_played":4,"decrees":[]}`, "5 of 30 | 161"),
     (`{"days_played":0,"decrees":[]}`, "1 of 30 | 50"),
@@ -168,12 +159,11 @@ test "whatever a tab does to a month that has changed unheard, it takes up the s
     ["Start over", "Abdicate"],
   )
 
-  tab = open_tab("/")
-  tab.store(:local, "reign", own_month)
+  tab = open_save(own_month)
   tab.store(:local, "reign", newer, is_heard: false)
   for target in presses { tab.click(target) }
   expect tab.stored(:local, "reign") == newer
-  expect read(tab, "#day, #cookies, #advance") == "{figures} | Refuse to nap!"
+  expect read(tab, "#day, #cookies, #advance") == "{day_and_jar} | Refuse to nap!"
   expect tab.is_visible("The month had moved on in another tab, so that wasn't done.")
 
   // From there it plays and saves as usual.
@@ -184,8 +174,7 @@ test "whatever a tab does to a month that has changed unheard, it takes up the s
 }
 
 test "a win that gives way to another tab's month isn't put on record" with test_tabs {
-  tab = open_tab("/")
-  tab.store(:local, "reign", won_month.replace(`"days_played":18`, `"days_played":17`))
+  tab = open_save(wound_back(won_month, 17))
   is_overtaken = each(false, true)
   if is_overtaken { tab.store(:local, "reign", won_month, is_heard: false) }
   tab.click("Refuse to nap!")
@@ -212,9 +201,7 @@ test "a save that can't be read starts a new month" with test_tabs {
 }
 
 test "a save with an impossible month shows January's first day, under the notice" with test_tabs {
-  tab = open_tab("/")
-  tab.store(:local, "reign", `{"month":"smarch","days_played":4}`)
-  tab.reload()
+  tab = open_save(`{"month":"smarch","days_played":4}`)
   expect read(tab, "#month, #day") == "January | 1 of 30" and tab.count(css(".damaged")) == 1
 }
 
@@ -222,9 +209,7 @@ test "a won month that no longer adds up isn't passed off as the one that was sa
     with test_tabs {
   // The second day's decrees can't be paid for on the first.
   altered = won_month.replace(`"day":2,`, `"day":1,`).replace(`"day":3,`, `"day":1,`)
-  tab = open_tab("/")
-  tab.store(:local, "reign", altered)
-  tab.reload()
+  tab = open_save(altered)
   expect read(tab, "#day") == "19 of 30" and tab.count(css(".damaged")) == 1
 
   // There's nothing to repeal, so this mustn't replace the save.
@@ -252,8 +237,7 @@ test "the page has every decree of a save, or else says that it's damaged" with 
 
   added = SavedDecree { day: each(0..5), decree }
   decrees = (early_month.decrees + [added]).sorted_by(saved => saved.day)
-  tab = open_tab("/")
-  tab.store(:local, "reign", json.encode(Save { ..early_month, decrees }))
+  tab = open_save(json.encode(Save { ..early_month, decrees }))
   tab.click("Statute book")
   is_whole = tab.count(css(".statutes li")) == decrees.size
   expect tab.count(css(".damaged")) == if is_whole { 0 } else { 1 }
@@ -271,9 +255,7 @@ test "a damaged save is reported, and left as it is until the King plays on" wit
     whole.replace(`"january"`, "null"),
   )
 
-  tab = open_tab("/")
-  tab.store(:local, "reign", text)
-  tab.reload()
+  tab = open_save(text)
   tab.press("ctrl+z")
   expect tab.count(css(".damaged")) == 1 and tab.stored(:local, "reign") == text
   presses: List<Text> = each(["Refuse to nap!"], ["Start over", "Abdicate", css("#fuss")])
@@ -283,9 +265,7 @@ test "a damaged save is reported, and left as it is until the King plays on" wit
 
 test "repealing a decree that a damaged save still has is playing on" with test_tabs {
   text = json.encode(early_month).replace("make_bed", "make_tea")
-  tab = open_tab("/")
-  tab.store(:local, "reign", text)
-  tab.reload()
+  tab = open_save(text)
   expect tab.count(css(".damaged")) == 1 and tab.stored(:local, "reign") == text
   tab.press("ctrl+z")
   expect tab.count(css(".damaged")) == 0

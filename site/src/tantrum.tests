@@ -1,10 +1,10 @@
 // The ticket's cases, played on the page.
 import test_tabs { BrowserTab, css, open_tab }
-import ./helpers { play_days, read, start_month, tape, with_taped_stove }
+import ./helpers { open_save, play_afternoon, play_days, read, start_month, tape, with_taped_stove }
+import ./sample_saves { taped_february, won_february, wound_back }
 
 with test_tabs
 
-const won_february: Str = embed "golden/won_february.json"
 const curtains = "“Light the stove” shall wait for “Draw the curtains”"
 const monsters = "“Light the stove” shall wait for “Evict the monsters”"
 const first_cut = "Cut by the Queen on day 5"
@@ -14,17 +14,8 @@ const notice = "The King has a tantrum left. Pick a cut tape…"
 const used = "This month's tantrum is used. On day 6, it put back the tape that makes"
   + " “Light the stove” wait for “Draw the curtains”."
 
-// As it was saved before there were tantrums. The Queen cut its tape on day 5.
-fn old_save(day: Int) -> Text {
-  "\{\"month\":\"february\",\"days_played\":{day - 1},"
-    + `"decrees":[{"day":2,"decree":{"red_tape":["light_stove","draw_curtains"]}}]}`
-}
-
-fn with_cut_stove(day: Int) -> BrowserTab {
-  tab = open_tab("/")
-  tab.store(:local, "reign", old_save(day))
-  tab
-}
+// It's the morning of that day, and the Queen cut the stove's tape on day 5.
+fn with_cut_stove(day: Int) -> BrowserTab { open_save(taped_february(day - 1)) }
 
 // Reads one of the King's papers, and turns back to Today.
 fn look_up(tab: BrowserTab, leaf: Str, selector: Str) -> Text {
@@ -43,7 +34,8 @@ fn book(tab: BrowserTab) -> (Text, Text) {
   (look_up(tab, "Statute book", ".statutes s"), look_up(tab, "Statute book", ".cut, .put-back"))
 }
 
-fn figures(tab: BrowserTab) -> Text { read(tab, "#cookies, #nap, #red-tape .price") }
+// The cookies, the hour of the nap and the next tape's price.
+fn jar_nap_and_tape(tab: BrowserTab) -> Text { read(tab, "#cookies, #nap, #red-tape .price") }
 
 fn howl_for(tab: BrowserTab, wait: Str) {
   tab.click("Pick a cut tape…")
@@ -73,10 +65,11 @@ test "no tantrum is on offer until the morning after a cut, and the page says wh
 
 test "a tantrum puts the tape back for nothing, also after a reload" {
   tab = with_cut_stove(6)
-  expect figures(tab) == "203 | 1:26 | 80" and tab.count(css(".ribbon, .wait.tape")) == 0
+  expect jar_nap_and_tape(tab) == "203 | 1:26 | 80" and tab.count(css(".ribbon, .wait.tape")) == 0
   howl_for(tab, curtains)
   for _ in 0..2 {
-    expect figures(tab) == "203 | 1:49 | 200" and tab.count(css(".ribbon, .wait.tape")) == 2
+    expect jar_nap_and_tape(tab) == "203 | 1:49 | 200"
+      and tab.count(css(".ribbon, .wait.tape")) == 2
     expect read(tab, ".threat")
       == "The Queen comes on day 10. As things stand, she would save 23 min by cutting"
         + " the tape that makes “Light the stove” wait for “Draw the curtains”."
@@ -92,51 +85,51 @@ test "after a reload, Repeal takes back a later fuss, and then the tantrum" {
   howl_for(tab, curtains)
   tab.click("Light the stove")
   tab.click(css("#fuss"))
-  expect figures(tab) == "173 | 1:55 | 200"
+  expect jar_nap_and_tape(tab) == "173 | 1:55 | 200"
   tab.reload()
   tab.click("Repeal")
-  expect figures(tab) == "203 | 1:49 | 200" and reason(tab) == used
+  expect jar_nap_and_tape(tab) == "203 | 1:49 | 200" and reason(tab) == used
   tab.click("Repeal")
-  expect figures(tab) == "203 | 1:26 | 80" and tab.is_disabled("Repeal")
+  expect jar_nap_and_tape(tab) == "203 | 1:26 | 80" and tab.is_disabled("Repeal")
   expect read(tab, ".unused") == notice and offers(tab) == "{curtains} | Nap 23 min later"
-  expect book(tab) == (curtains, first_cut) and tab.stored(:local, "reign") == old_save(6)
+  expect book(tab) == (curtains, first_cut) and tab.stored(:local, "reign") == taped_february(5)
 }
 
 test "a tape that she cuts again is gone for the month" {
   tab = with_cut_stove(6)
   howl_for(tab, curtains)
   play_days(tab, 1)
-  expect figures(tab) == "252 | 1:44 | 200" and tab.is_disabled("Repeal")
+  expect jar_nap_and_tape(tab) == "252 | 1:44 | 200" and tab.is_disabled("Repeal")
   play_days(tab, 3)
-  expect figures(tab) == "378 | 1:39 | 200"
+  expect jar_nap_and_tape(tab) == "378 | 1:39 | 200"
   tab.click("Refuse to nap!")
   expect tab.count(css(".ribbon, .wait.tape")) == 2 and book(tab) == ("", put_back)
   tab.click("Skip ahead")
   expect read(tab, ".snip b") == "6 min" and tab.count(css(".ribbon, .wait.tape")) == 0
   tab.click("Wake up")
-  expect figures(tab) == "417 | 1:29 | 80"
+  expect jar_nap_and_tape(tab) == "417 | 1:29 | 80"
   expect book(tab) == (curtains, "{put_back} | Cut again on day 10")
   expect tab.count(css(".unused")) == 0 and reason(tab) == used
   tape(tab, "Light the stove", "Draw the curtains")
   expect tab.is_visible("The Queen has cut that tape, and won't have it tied again this month.")
-  expect figures(tab) == "417 | 1:29 | 80"
+  expect jar_nap_and_tape(tab) == "417 | 1:29 | 80"
 }
 
 test "he picks one of two cut tapes, and after a repeal the other" {
   tab = with_cut_stove(6)
   tape(tab, "Light the stove", "Evict the monsters")
   play_days(tab, 5)
-  expect figures(tab) == "318 | 1:29 | 80"
+  expect jar_nap_and_tape(tab) == "318 | 1:29 | 80"
   expect offers(tab) == "{curtains} | Nap 12 min later | {monsters} | Nap 8 min later"
   howl_for(tab, monsters)
-  expect figures(tab) == "318 | 1:37 | 200" and tab.count(css(".ribbon, .wait.tape")) == 2
+  expect jar_nap_and_tape(tab) == "318 | 1:37 | 200" and tab.count(css(".ribbon, .wait.tape")) == 2
   expect reason(tab)
     == used.replace("day 6", "day 11").replace("Draw the curtains", "Evict the monsters")
   expect book(tab)
     == (curtains, "Cut by the Queen on day 10 | Put back by a tantrum on day 11 | {first_cut}")
   tab.click("Repeal")
   howl_for(tab, curtains)
-  expect figures(tab) == "318 | 1:41 | 200"
+  expect jar_nap_and_tape(tab) == "318 | 1:41 | 200"
 }
 
 test "a tape that's bought before the tantrum keeps its price, and is the younger" {
@@ -144,13 +137,13 @@ test "a tape that's bought before the tantrum keeps its price, and is the younge
   expect read(tab, "#cookies, #red-tape .price") == "304 | 80"
   tape(tab, "Gather goose down", "Sing the lullaby")
   howl_for(tab, curtains)
-  expect figures(tab) == "224 | 2:12 | 360"
+  expect jar_nap_and_tape(tab) == "224 | 2:12 | 360"
   tab.reload()
-  expect figures(tab) == "224 | 2:12 | 360"
+  expect jar_nap_and_tape(tab) == "224 | 2:12 | 360"
   expect read(tab, ".threat")
     .contains("23 min 30 s by cutting the tape that makes “Light the stove”")
   play_days(tab, 1)
-  expect figures(tab) == "296 | 1:46 | 200"
+  expect jar_nap_and_tape(tab) == "296 | 1:46 | 200"
   expect book(tab)
     == (curtains, "{first_cut} | Put back by a tantrum on day 10 | Cut again on day 10")
 }
@@ -177,7 +170,7 @@ test "January never offers a tantrum" {
 test "a tantrum that would close a circle is refused and explained, and nothing changes" {
   tab = with_cut_stove(6)
   tape(tab, "Evict the monsters", "Light the stove")
-  before = (figures(tab), tab.stored(:local, "reign"))
+  before = (jar_nap_and_tape(tab), tab.stored(:local, "reign"))
   expect offers(tab) == "{curtains} | It would now close a circle"
   tab.click("Pick a cut tape…")
   tab.click(css(".howl"))
@@ -186,7 +179,8 @@ test "a tantrum that would close a circle is refused and explained, and nothing 
   expect tab.is_visible("The tantrum is still unused.")
   tab.click("Hmph")
   tab.click("Today")
-  expect (figures(tab), tab.stored(:local, "reign")) == before and read(tab, ".unused") == notice
+  expect (jar_nap_and_tape(tab), tab.stored(:local, "reign")) == before
+    and read(tab, ".unused") == notice
 }
 
 test "a tape that would gain nothing today is offered as such" {
@@ -199,8 +193,7 @@ test "a tape that would gain nothing today is offered as such" {
 test "the tantrum is on offer on the last morning, after the Queen's last visit, and no later" {
   tab = with_cut_stove(30)
   expect read(tab, ".unused") == notice
-  tab.click("Refuse to nap!")
-  tab.click("Skip ahead")
+  play_afternoon(tab)
   expect reason(tab) == "The month is over, so it's too late for a tantrum."
 }
 
@@ -223,7 +216,7 @@ test "two tabs have one tantrum between them, even if one hasn't heard of it" {
   unused = first.stored(:local, "reign")
   second = open_tab("/")
   howl_for(second, monsters)
-  expect figures(first) == "318 | 1:37 | 200" and first.count(css(".unused")) == 0
+  expect jar_nap_and_tape(first) == "318 | 1:37 | 200" and first.count(css(".unused")) == 0
 
   thrown = first.stored(:local, "reign")
   second.close()
@@ -231,7 +224,7 @@ test "two tabs have one tantrum between them, even if one hasn't heard of it" {
   first.store(:local, "reign", thrown, is_heard: false)
   howl_for(first, curtains)
   expect first.is_visible("The month had moved on in another tab, so that wasn't done.")
-  expect figures(first) == "318 | 1:37 | 200" and first.stored(:local, "reign") == thrown
+  expect jar_nap_and_tape(first) == "318 | 1:37 | 200" and first.stored(:local, "reign") == thrown
 }
 
 test "the King howls from the tantrum until it's repealed, or the afternoon begins" {
@@ -265,9 +258,7 @@ test "a tantrum brings the King into view, and his papers don't cover him" {
 
 test "late in a long month, all five cut tapes are listed, and a phone can reach them" {
   set_time_limit(2m)
-  tab = open_tab("/")
-  tab.resize(360, 640)
-  tab.store(:local, "reign", won_february.replace(`"days_played":28`, `"days_played":27`))
+  tab = open_save(wound_back(won_february, 27), window: (360, 640))
   tab.click("Tantrum")
   circle = "It would now close a circle"
   expect tab.texts(css(".howl .outcome"))
@@ -275,8 +266,7 @@ test "late in a long month, all five cut tapes are listed, and a phone can reach
   expect read(tab, "#cookies, #nap") == "75 | 6:17" and not tab.overflows_horizontally(css("aside"))
   tab.click(css(".howl:nth-of-type(4)"))
   expect read(tab, "#cookies, #nap") == "75 | 6:31"
-  tab.click("Refuse to nap!")
-  tab.click("Skip ahead")
+  play_afternoon(tab)
   tab.reload()
   expect read(tab, "#nap, .totals div:nth-child(2) dd") == "6:31 | 60"
   expect tab.count(css(".damaged")) == 0
