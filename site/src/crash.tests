@@ -2,7 +2,7 @@
 // back to how it was at an earlier moment.
 import test_tabs { BrowserTab, css, open_tab }
 import ./helpers { open_save, play_days, read }
-import ./sample_saves { won_february, wound_back }
+import ./sample_saves { taped_february, won_february, wound_back }
 
 with test_tabs
 
@@ -64,6 +64,21 @@ test "a crash after any step changes nothing, however much of the play had reach
     crash(tab, disk)
     expect everything(tab) == before
   }
+}
+
+test "a tantrum and a fuss come back after a crash, and can still be repealed" {
+  tab = open_save(taped_february(5))
+  disk = write_to_disk(tab)
+  for target in ["Pick a cut tape…", css(".howl"), "Light the stove", css("#fuss")] {
+    tab.click(target)
+  }
+
+  crash(tab, disk)
+  expect read(tab, "#cookies, #nap") == "173 | 1:55"
+  expect tab.attribute(css(".king"), "data-mood") == "howling"
+  tab.click("Repeal")
+  tab.click("Repeal")
+  expect read(tab, "#cookies, #nap, .unused b") == "203 | 1:26 | The King has a tantrum left."
 }
 
 test "what a tab on an earlier release has saved since isn't taken for a crash" {

@@ -1,9 +1,11 @@
 // What the page makes of a save that it can't wholly read.
 import json
 import test_tabs { BrowserTab, css, wait }
-import ./helpers { open_save, play_days, read, start_month, status }
+import ./helpers { open_save, play_afternoon, play_days, read, start_month, status }
 import ./months { Month }
-import ./sample_saves { february, stove_decree, stove_tantrum, taped_february }
+import ./sample_saves {
+  february, goose_decree, stove_decree, stove_tantrum, taped_february, won_february, wound_back,
+}
 import ./saving { Save }
 
 with test_tabs
@@ -33,6 +35,23 @@ test "the decrees and the tantrum that follow an unknown wing are kept" {
   expect read(tab, ".put-back") == "Put back by a tantrum on day 6"
 }
 
+test "a tantrum keeps its turn when two decrees before it can't be read" {
+  decrees: List<Text> = [`7`, stove_decree, `{}`, goose_decree]
+  tab = open_save(february(9, decrees, tantrum: stove_tantrum(10, 3)))
+  expect status(tab) == "February | 10 of 30 | 104 | 2:12 | damaged"
+
+  // The tape came after the tantrum, so it's the first to be taken back.
+  tab.click("Repeal")
+  expect status(tab) == "February | 10 of 30 | 304 | 1:49"
+  expect read(tab, "#red-tape .price") == "200"
+  expect tab.stored(:local, "reign")
+    == `{"month":"february","days_played":9,"decrees":[`
+      + `{"day":2,"decree":{"red_tape":["light_stove","draw_curtains"]}}],`
+      + `"tantrum":{"day":10,"turn":1,"chore":"light_stove","need":"draw_curtains"}}`
+  tab.click("Repeal")
+  expect read(tab, "#cookies, #nap, #red-tape .price") == "304 | 1:25 | 80"
+}
+
 test "a tantrum that can't be read is left out, and so is unused" {
   (fields, expected, unused) = each(
     (`"chore":"light_stove"`, "304 | 1:25 | damaged", 1),
@@ -51,7 +70,7 @@ test "a tantrum that can't be read is left out, and so is unused" {
 const sound_decrees: List<Text> = [
   stove_decree,
   `{"day":10,"decree":{"fuss":"gather_down"}}`,
-  `{"day":10,"decree":{"red_tape":["gather_down","sing_lullaby"]}}`,
+  goose_decree,
 ]
 
 // Every line of the statute book, and the figures at each step of repealing today's.
@@ -205,4 +224,19 @@ test "a save that's damaged under an open month is replaced by the next move" {
   for target in presses { tab.click(target) }
   expect tab.stored(:local, "reign") == json.encode(Save { days_played })
   expect tab.count(css(".damaged")) == 0
+}
+
+test "damaged records get no notice, and the next win becomes the only one" {
+  tab = open_save(wound_back(won_february, 27), records: "crumbs")
+  expect tab.count(css(".damaged")) == 0
+  tab.click("Start over")
+  expect tab.texts(css(".calendar small")) == List<Text>.filled(12, "No supper yet")
+  tab.click("Cancel")
+
+  play_afternoon(tab)
+  tab.reload()
+  expect read(tab, "#cookies, .ending b") == "392 | Otto the Stubborn"
+  tab.click("Start over")
+  expect tab.texts(css(".calendar small"))
+    == ["No supper yet", "Supper on day 28"] + List<Text>.filled(10, "No supper yet")
 }

@@ -67,3 +67,17 @@ test "left alone, Nanny runs out of moves" {
   expect read(tab, ".forecast b") == "Nanny is stumped."
   expect tab.count(css(".moved")) == 0
 }
+
+test "when two chains end together, the report names both, and Nanny finds no move" {
+  tab = open_tab("/")
+  play_days(tab, 3)
+  play_afternoon(tab)
+  expect tab.texts(css(".report > *")) == [
+    "Asleep at 1:25",
+    "+25 cookies",
+    "The whole palace was waiting on “Sing the lullaby” and “Button the pajamas”.",
+    "Nanny paces all night, but finds no move that would save her a second.",
+  ]
+  tab.click("Wake up")
+  expect read(tab, "#day, #cookies") == "5 of 30 | 161"
+}

@@ -107,6 +107,19 @@ test "each fuss adds more than the last, and a fourth is refused" {
   expect read(tab, "#cookies") == cookies and tab.count(css("#taste_milk .seal")) == 3
 }
 
+test "the card says when all three fusses are decreed, and offers the third again after a repeal" {
+  tab = open_tab("/")
+  play_days(tab, 8)
+  expect read(tab, "#day, #cookies") == "9 of 30 | 261"
+  tab.click("Taste the milk")
+  for _ in 0..3 { tab.click(css("#fuss")) }
+  expect read(tab, "#cookies, #nap") == "21 | 1:56"
+  expect read(tab, "#fuss > *") == "Fuss: all 3 decreed | Even the King can't think of another."
+  tab.click("Repeal")
+  expect read(tab, "#fuss > :not(.effect)")
+    == "Fuss 3 of 3 | No, the OTHER blue cup | Nap 16 min later | 150"
+}
+
 test "a decree can be bought with the very last cookie" {
   tab = open_tab("/")
   play_days(tab, 2)

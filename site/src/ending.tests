@@ -1,8 +1,8 @@
 import test_tabs { BrowserTab, becomes_true, css, open_tab }
 import ./balance { winning_game }
 import ./decrees { Decree }
-import ./helpers { open_save, play_afternoon, play_days, read }
-import ./sample_saves { won_month }
+import ./helpers { open_save, play_afternoon, play_days, read, status }
+import ./sample_saves { last_morning, won_month, wound_back }
 
 with test_tabs
 
@@ -92,4 +92,39 @@ test "the status bar and the pin speak of no nap after a win, but do after a los
   expect read(tab, ".status-bar dt, .pin") == "January | Cookies | Chores done | Supper | Done 6:00"
   tab.store(:local, "reign", `{"days_played":30}`)
   expect read(tab, ".status-bar dt, .pin") == "January | Cookies | Nap at | Supper | Nap 1:25"
+}
+
+test "ten seconds short of supper isn't a win, and the next day's is" {
+  tab = open_save(wound_back(won_month, 17))
+  tab.click("Repeal")
+  play_days(tab, 1)
+  expect status(tab) == "January | 19 of 30 | 353 | 5:43"
+
+  tab.click("Wake the cow")
+  for _ in 0..2 { tab.click(css("#office")) }
+  expect read(tab, "#cookies, #nap") == "173 | 5:59"
+  expect tab.attribute(css("progress"), "value") == "{5 * 60 * 60 - 10}"
+  play_afternoon(tab)
+  expect read(tab, ".earned") == "+299 cookies" and tab.count(css(".ending")) == 0
+
+  tab.click("Wake up")
+  tab.click(css("#office"))
+  play_afternoon(tab)
+  expect status(tab) == "January | 20 of 30 | 595 | 6:03"
+  expect read(tab, ".ending h2, .ending b") == "Supper is served! | Otto the Unyawning"
+  expect read(tab, ".speech") == "SUPPER! We told you We were not tired."
+}
+
+test "a win on day 18 is Otto the Sleepless's" {
+  expect read(open_save(won_month), ".ending b") == "Otto the Sleepless"
+}
+
+test "a loss whose latest nap is after three is Otto the Fidgety's" {
+  tab = open_save(last_morning)
+  play_afternoon(tab)
+  expect read(tab, "#cookies, .ending h2") == "593 | Nanny wins the month"
+  expect read(tab, ".ending p")
+    == "The King napped every day, and never later than 3:02. | History will call him Otto the Fidgety."
+  expect read(tab, ".advice")
+    == "The Chancellor: “A month for the history books, Sire. Shall we have another?”"
 }

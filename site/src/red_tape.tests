@@ -1,5 +1,6 @@
 import test_tabs { BrowserTab, css, open_tab }
-import ./helpers { play_days, read }
+import ./helpers { open_save, play_days, read }
+import ./sample_saves { taped_february }
 
 with test_tabs
 
@@ -50,6 +51,22 @@ test "a circular wait is refused and explained, and the King can pick again" {
   ]
   tab.click("Hmph")
   expect read(tab, "#cookies, #nap") == "81 | 1:29" and tab.count(css(".tag")) == 31
+}
+
+test "a circle that's picked from the Tantrum page is refused as a tape, and the tape is still held" {
+  tab = open_save(taped_february(5))
+  tab.click("Wake the cow")
+  tab.click(css("#red-tape"))
+  tab.click("Tantrum")
+  tab.click("Milk the cow")
+  expect read(tab, "dialog h2") == "The Chancellor refuses"
+  expect tab.is_visible("No cookies were spent.") and not tab.has_text(css("dialog"), "tantrum")
+  tab.click("Hmph")
+  expect tab.count(css(".prompt")) == 1
+
+  // Picking the chore itself puts the tape down.
+  tab.click("Wake the cow")
+  expect tab.count(css(".prompt, dialog")) == 0 and read(tab, "#cookies") == "203"
 }
 
 test "the tape is put down by Cancel, by its card, by another decree and by the afternoon" {

@@ -18,6 +18,9 @@ pub fn wound_back(text: Str, days_played: Int) -> Text {
 // The Queen cuts this tape on day 5.
 pub const stove_decree = `{"day":2,"decree":{"red_tape":["light_stove","draw_curtains"]}}`
 
+// It costs 200 after a tantrum for the stove's tape, and 80 before one.
+pub const goose_decree = `{"day":10,"decree":{"red_tape":["gather_down","sing_lullaby"]}}`
+
 // A February whose first decree is the stove's tape.
 pub fn taped_february(days_played: Int, later_decrees: [Text] = [], tantrum: Str? = none) -> Text {
   february(days_played, [stove_decree] + later_decrees, tantrum: tantrum)

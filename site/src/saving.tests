@@ -1,6 +1,6 @@
 import test_tabs { css, open_tab, wait }
 import ./helpers { open_save, play_days, read }
-import ./sample_saves { stove_tantrum, taped_february, won_month, wound_back }
+import ./sample_saves { goose_decree, stove_tantrum, taped_february, won_month, wound_back }
 
 type Step = enact(Decree) | repeal | play_day
 
@@ -68,8 +68,6 @@ test "a game with a tantrum loads as it was saved" (steps: [LateStep; 8]) {
 
   expect json.decode<Save>(json.encode(save(game))).load() == game
 }
-
-const goose_decree = `{"day":10,"decree":{"red_tape":["gather_down","sing_lullaby"]}}`
 
 // Players have saves in this form, so it mustn't change.
 const with_tantrum = taped_february(9, later_decrees: [goose_decree], tantrum: stove_tantrum(10, 2))
