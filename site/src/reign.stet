@@ -1,25 +1,21 @@
 // The game that's being played, and how far through the day the page has got.
-import json
-import storage
 import widgets/toasts
-import ./backup { back_up }
 import ./books { is_cut }
 import ./decrees { Decree }
 import ./game { Game, Refusal, TantrumRefusal }
 import ./months { Month }
 import ./queen { Tape, is_queens_day }
-import ./saving { Save, Wins, read_save, save }
+import ./save_store { save_store }
 import ./schedule { Schedule }
 import ./time_to_spare { time_to_spare }
 
 pub type Phase = morning | afternoon | night | ended
 
-live saved = storage.slot("reign", Save {}, from_text: read_save, on.outside_change: take_up_save())
-live wins = storage.slot("wins", Wins {})
+live store = save_store(on.outside_change: take_up_save())
 
 // A day is played all at once, and then acted out, so that nothing can interrupt it halfway.
 // Until the next morning, `replayed` has the game as it was at lunch.
-var latest: Game = @saved.value.load()
+var latest: Game = @store.load()
 var replayed: Game? = none
 var replay_clock = 0
 var is_night = false
@@ -33,12 +29,10 @@ pub live cookies = @game.cookies + @replay_clock / 60
 pub live diary = if @phase == :afternoon { @game.diary } else { @latest.diary }
 pub live last_move = @diary.last()?.move
 pub live is_queen_here = @phase == :night and is_queens_day(@game.month, @game.day())
-pub live records = @wins.value
+pub live records = @store.records
 pub live suggested_month = if @latest.is_won() { @latest.month.following() } else { @latest.month }
 pub live can_repeal = @latest.can_repeal()
-
-// Loading leaves out whatever it can't read or the rules refuse.
-pub live is_save_damaged = @saved.is_unreadable or @saved.value != save(@latest)
+pub live is_save_damaged = @store.is_damaged(@latest)
 
 pub live phase: Phase = if @replayed is not none {
   if @is_night { :night } else { :afternoon }
@@ -71,11 +65,7 @@ pub fn begin_afternoon() {
   if @phase != :morning { return }
   @replayed = @latest
   @latest.play_day()
-  (month, day) = (@latest.month, @latest.day())
-  if keep() and @latest.is_won() {
-    @wins.change(it => it.add(month, day))
-    back_up()
-  }
+  if keep() and @latest.is_won() { @store.record_win(@latest.month, @latest.day()) }
 }
 
 pub fn end_afternoon() {
@@ -97,35 +87,18 @@ pub fn start_over(month: Month) {
   keep()
 }
 
-// Saves the game, unless another tab has saved since this one last heard. Then it's this tab's
-// change that gives way, and the result is false.
+// If another tab has saved meanwhile, it's this tab's change that gives way, and this returns
+// false.
 fn keep() -> ignorable Bool {
-  known = copy @saved.value
-  next = save(@latest)
-  is_cleared = Storage.get(:local, "reign") is none
-  is_kept = @saved.change(it => {
-    may_replace = it == known or is_cleared
-    if may_replace { it = next }
-    may_replace
-  })
-
-  if is_kept {
-    // The slot writes nothing if its value is unchanged, though that may stand for damaged text.
-    text = json.encode(next)
-    if Storage.get(:local, "reign") != text { _ = Storage.set(:local, "reign", text) }
-    back_up()
-  } else {
-    take_up_save()
-    toasts.show("The month had moved on in another tab, so that wasn't done.")
-  }
-
-  is_kept
+  if @store.save_month(@latest) { return true }
+  take_up_save()
+  toasts.show("The month had moved on in another tab, so that wasn't done.")
+  false
 }
 
-// The save has come from another tab, or come back after a crash.
 fn take_up_save() {
   end_replay()
-  @latest = @saved.value.load()
+  @latest = @store.load()
 }
 
 task run_clock {
