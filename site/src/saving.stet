@@ -114,24 +114,37 @@ pub fn Save.load(self) -> Game {
   // A save that names no tantrum still has it.
   claim if @tantrum is none { result.tantrum is none }
 
+  turn = @tantrums_turn()
   var game = Game(@month)
   while not game.is_over() {
     decreases days_in_month - game.diary.size
 
-    for i, saved in @decrees {
-      if @tantrum?.turn == i { @replay_tantrum(edit game) }
-      if saved.day == game.day() {
-        game.enact(saved.decree) catch _ { continue }
-      }
-    }
-
-    // This is its turn if no decree came after it.
+    replay_decrees(@decrees[..turn], edit game)
     @replay_tantrum(edit game)
+    replay_decrees(@decrees[turn..], edit game)
     if game.diary.size >= @days_played { break }
     game.play_day()
   }
 
   game
+}
+
+// A turn that the save can't have had is taken to be the last.
+fn Save.tantrums_turn(self) -> Size {
+  if @tantrum is some(saved) and 0 <= saved.turn <= @decrees.size {
+    saved.turn
+  } else {
+    @decrees.size
+  }
+}
+
+// This and the next do only what was saved for the day that the game has reached.
+fn replay_decrees(decrees: [SavedDecree], edit game: Game) {
+  for saved in decrees {
+    if saved.day == game.day() {
+      game.enact(saved.decree) catch _ { continue }
+    }
+  }
 }
 
 fn Save.replay_tantrum(self, edit game: Game) {
