@@ -1,7 +1,7 @@
 // test/crash.mjs kills a real browser. These tests do to local storage what that does: they take it
 // back to how it was at an earlier moment.
 import test_tabs { BrowserTab, css, open_tab }
-import ./helpers { open_save, play_days, read }
+import ./helpers { open_save, play_days, read, status }
 import ./sample_saves { taped_february, won_february, wound_back }
 
 with test_tabs
@@ -96,5 +96,6 @@ test "a backup never replaces a save that was damaged since" {
   play_days(tab, 1)
   tab.store(:local, "reign", "crumbs")
   tab.reload()
-  expect tab.count(css(".damaged")) == 1 and tab.stored(:local, "reign") == "crumbs"
+  expect status(tab) == "January | 1 of 30 | 50 | 1:31 | damaged"
+  expect tab.stored(:local, "reign") == "crumbs"
 }

@@ -1,12 +1,14 @@
-// What the page makes of a save that it can't wholly read.
+// What the page makes of a save that it can't wholly read, or that the rules refuse.
 import json
 import test_tabs { BrowserTab, css, wait }
+import ./decrees { Decree }
 import ./helpers { open_save, play_afternoon, play_days, read, start_month, status }
 import ./months { Month }
 import ./sample_saves {
-  february, goose_decree, stove_decree, stove_tantrum, taped_february, won_february, wound_back,
+  february, goose_decree, stove_decree, stove_tantrum, taped_february, won_february, won_month,
+  wound_back,
 }
-import ./saving { Save }
+import ./saving { Save, SavedDecree }
 
 with test_tabs
 
@@ -127,12 +129,96 @@ test "only a save that's cut short, or has no readable month or count of days, i
   lost = "January | 1 of 30 | 50 | 1:31"
   (text, expected) = each(
     (whole.first_bytes(whole.size - 1), lost),
+    ("crumbs", lost),
     (whole.replace("february", "smarch"), lost),
+    (`{"month":"smarch","days_played":4}`, lost),
     (whole.replace(`"days_played":9`, `"days_played":"9"`), lost),
     (`{"month":"february","days_played":1,"decrees":"crumbs"}`, "February | 2 of 30 | 80 | 1:29"),
   )
 
   expect status(open_save(text)) == "{expected} | damaged"
+}
+
+test "a forged tantrum is left out, or put in a turn that it could have, under the notice" {
+  (from, to, nap) = each(
+    (`"tantrum":{"day":10`, `"tantrum":{"day":5`, "1:49"),
+    (`"tantrum":{"day":10`, `"tantrum":{"day":11`, "1:49"),
+    (`"need":"draw_curtains"`, `"need":"evict_monsters"`, "1:49"),
+    (`"turn":2`, `"turn":-1`, "2:12"),
+    (`"turn":2`, `"turn":3`, "2:12"),
+  )
+
+  with_tantrum = taped_february(9, later_decrees: [goose_decree], tantrum: stove_tantrum(10, 2))
+  tab = open_save(with_tantrum)
+  expect read(tab, "#cookies, #nap") == "224 | 2:12" and tab.count(css(".damaged")) == 0
+  tab.store(:local, "reign", with_tantrum.replace(from, to))
+  expect read(tab, "#cookies, #nap") == "224 | {nap}" and tab.count(css(".damaged")) == 1
+}
+
+test "a won month that no longer adds up isn't passed off as the one that was saved" {
+  // The second day's decrees can't be paid for on the first.
+  altered = won_month.replace(`"day":2,`, `"day":1,`).replace(`"day":3,`, `"day":1,`)
+  tab = open_save(altered)
+  expect read(tab, "#day") == "19 of 30" and tab.count(css(".damaged")) == 1
+
+  // There's nothing to repeal, so this mustn't replace the save.
+  tab.press("ctrl+z")
+  expect tab.stored(:local, "reign") == altered
+}
+
+const early_month = Save {
+  days_played: 2,
+  decrees: [
+    SavedDecree { day: 1, decree: :fuss(:make_bed) },
+    SavedDecree { day: 3, decree: :office(:kitchen) },
+  ],
+}
+
+test "the page has every decree of a save, or else says that it's damaged" {
+  set_time_limit(3m)
+  decree: Decree = each(
+    :fuss(:inspect_pillows),
+    :fuss(:make_bed),
+    :office(:garden),
+    :red_tape(:wake_cow, :make_bed),
+    :red_tape(:wake_cow, :milk_cow),
+  )
+
+  added = SavedDecree { day: each(0..5), decree }
+  decrees = (early_month.decrees + [added]).sorted_by(saved => saved.day)
+  tab = open_save(json.encode(Save { ..early_month, decrees }))
+  tab.click("Statute book")
+  is_whole = tab.count(css(".statutes li")) == decrees.size
+  expect tab.count(css(".damaged")) == if is_whole { 0 } else { 1 }
+}
+
+test "a damaged save is reported, and left as it is until the King plays on" {
+  whole = json.encode(early_month)
+  text = each(
+    whole.first_bytes(40),
+    whole.replace("make_bed", "make_tea").replace(`"days_played":2`, `"days_played":3`),
+    whole.replace(`"days_played":2`, `"days_played":1`),
+    `{"days_played":-1}`,
+    whole.replace("january", "smarch"),
+    whole.replace(`"january"`, "13"),
+    whole.replace(`"january"`, "null"),
+  )
+
+  tab = open_save(text)
+  tab.press("ctrl+z")
+  expect tab.count(css(".damaged")) == 1 and tab.stored(:local, "reign") == text
+  presses: List<Text> = each(["Refuse to nap!"], ["Start over", "Abdicate", css("#fuss")])
+  for target in presses { tab.click(target) }
+  expect tab.count(css(".damaged")) == 0
+}
+
+test "repealing a decree that a damaged save still has is playing on" {
+  text = json.encode(early_month).replace("make_bed", "make_tea")
+  tab = open_save(text)
+  expect tab.count(css(".damaged")) == 1 and tab.stored(:local, "reign") == text
+  tab.press("ctrl+z")
+  expect tab.count(css(".damaged")) == 0
+  expect tab.stored(:local, "reign") == json.encode(Save { days_played: 2 })
 }
 
 const with_circle =
