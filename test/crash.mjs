@@ -1,11 +1,10 @@
 #!/usr/bin/env node
 // Whatever was done five seconds before the browser is killed comes back.
-import { readFileSync } from "node:fs"
 import { Browser, run_tests, sleep } from "./support/browser.mjs"
+import { february_after } from "./support/saves.mjs"
 
-const figures = "#month, #day, #cookies, #nap, .damaged"
+const status = "#month, #day, #cookies, #nap, .damaged"
 const februarys_record = "label:has([value=february]) small"
-const won_february = readFileSync("site/src/golden/won_february.json", "utf8")
 
 async function play_days(browser, days) {
   for (let presses = 0; presses < days * 3; presses++) await browser.click("#advance")
@@ -31,7 +30,7 @@ async function crash_on_day_10() {
 async function days_come_back() {
   const browser = await crash_on_day_10()
   await browser.open()
-  await browser.expect(figures, "January | 10 of 30 | 286 | 1:25")
+  await browser.expect(status, "January | 10 of 30 | 286 | 1:25")
 }
 
 // The page opens on the month as the crash left it, and a quick player can act on that.
@@ -57,9 +56,9 @@ async function a_hasty_move_gives_way() {
 }
 
 async function a_win_and_a_new_month_come_back() {
-  const browser = await Browser.start({ reign: won_february.replace(`"days_played":28`, `"days_played":27`) })
+  const browser = await Browser.start({ reign: february_after(27) })
   await browser.open()
-  await browser.expect(figures, "February | 28 of 30 | 75 | 6:17")
+  await browser.expect(status, "February | 28 of 30 | 75 | 6:17")
   await sleep(7000)
   await browser.click("#advance")
   await browser.click("#advance")

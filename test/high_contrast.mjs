@@ -2,12 +2,9 @@
 // The page in forced colors, as Windows' contrast themes set them. A mark needs a contrast of 3, and
 // words need 4.5.
 import assert from "node:assert/strict"
-import { readFileSync } from "node:fs"
 import { run_tests } from "./support/browser.mjs"
+import { february_after } from "./support/saves.mjs"
 import { contrast, in_forced_colors, measure_marks, measure_words } from "./support/sight.mjs"
-
-const won_february = readFileSync("site/src/golden/won_february.json", "utf8")
-const february_after = days => won_february.replace(`"days_played":28`, `"days_played":${days}`)
 
 async function seen(browser, selector) {
   return (await measure_marks(browser, selector)).filter(mark => mark.contrast >= 3)

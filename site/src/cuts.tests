@@ -1,6 +1,6 @@
 // What the page shows of the Queen and her cuts.
 import json
-import test_tabs { css, open_tab }
+import test_tabs { css }
 import ./balance { winning_game }
 import ./helpers { open_save, play_afternoon, play_days, read, start_month, tape, with_taped_stove }
 import ./saving { Save, save }

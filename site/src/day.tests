@@ -1,5 +1,6 @@
 import test_tabs { css, open_tab, wait }
-import ./helpers { play_afternoon, play_days, read }
+import ./helpers { open_save, play_afternoon, play_days, read }
+import ./sample_saves { last_morning, wound_back }
 
 with test_tabs
 
@@ -80,4 +81,18 @@ test "when two chains end together, the report names both, and Nanny finds no mo
   ]
   tab.click("Wake up")
   expect read(tab, "#day, #cookies") == "5 of 30 | 161"
+}
+
+test "late in a month, the night's report is that night's" {
+  tab = open_save(wound_back(last_morning, 25))
+  play_afternoon(tab)
+  expect read(tab, ".report h2, .earned, .overnight")
+    == "Asleep at 2:51 | +111 cookies"
+      + " | By candlelight, Nanny moves a servant from “Dry the sheets” to “Muffle the bell”."
+      + " That saves her 1 min."
+  tab.click("Wake up")
+  expect read(tab, "#day, #nap") == "27 of 30 | 2:50"
+  play_afternoon(tab)
+  expect read(tab, ".overnight")
+    == "Nanny paces all night, but finds no move that would save her a second."
 }

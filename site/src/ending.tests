@@ -128,3 +128,16 @@ test "a loss whose latest nap is after three is Otto the Fidgety's" {
   expect read(tab, ".advice")
     == "The Chancellor: “A month for the history books, Sire. Shall we have another?”"
 }
+
+test "a lost month ends with its latest nap, and its totals" {
+  tab = open_save(last_morning)
+  expect read(tab, ".forecast") == "This afternoon is the last. Nanny can do no more."
+
+  // Without today's decrees, the latest nap is the 25th day's. Nanny found no move on six nights.
+  tab.click("Repeal")
+  tab.click("Repeal")
+  play_afternoon(tab)
+  expect read(tab, ".ending p")
+    == "The King napped every day, and never later than 2:57. | History will call him Otto the Well Rested."
+  expect read(tab, ".totals dd") == "2,296 | 18 | 23"
+}

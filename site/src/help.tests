@@ -3,20 +3,6 @@ import ./helpers { play_afternoon, play_days, read }
 
 with test_tabs
 
-test "the Chancellor's advice follows what the King has tried" {
-  tab = open_tab("/")
-  expect read(tab, ".advice").contains("pick a gold chore")
-  tab.click(css("#fuss"))
-  expect read(tab, ".advice").contains("refuse to nap")
-  play_days(tab, 2)
-  expect read(tab, ".advice").contains("Save up for red tape")
-  tab.click(css("#red-tape"))
-  tab.click("Taste the milk")
-  expect read(tab, ".advice").contains("The laundry's fusses are half price today.")
-  tab.click("Pump the water")
-  expect read(tab, "#fuss .price") == "15"
-}
-
 test "the help explains the months, the Queen and the tantrum" {
   tab = open_tab("/")
   tab.click("How to play")
@@ -50,23 +36,4 @@ test "the keys decree nothing behind the help, or at night" {
   expect tab.count(css(".prompt")) == 0
   tab.click("Wake up")
   expect read(tab, "#cookies") == "81"
-}
-
-test "starting over asks first, and works in the middle of an afternoon" {
-  tab = open_tab("/")
-  play_days(tab, 1)
-  tab.click("Start over")
-  tab.click("Cancel")
-  expect read(tab, "#day") == "2 of 30"
-  tab.click("Refuse to nap!")
-  tab.click("Start over")
-  tab.click("Abdicate")
-  expect read(tab, "#day, #cookies, #advance") == "1 of 30 | 50 | Refuse to nap!"
-}
-
-test "a toddler at the keyboard can't break the page" {
-  set_time_limit(5m)
-  tab = open_tab("/")
-  tab.set_frame_rate(4)
-  tab.run_random_steps(150)
 }

@@ -1,5 +1,5 @@
 import test_tabs { BrowserTab, css, open_tab }
-import ./helpers { open_save, play_afternoon, read, start_month }
+import ./helpers { open_save, play_afternoon, play_days, read, start_month }
 import ./sample_saves { won_february, won_month, wound_back }
 
 with test_tabs
@@ -24,6 +24,18 @@ test "a new player starts in January, and can choose any month" {
   expect read(tab, "#month, #day, #cookies, #nap") == "December | 1 of 30 | 50 | 1:37"
   tab.click("Hush the peacocks")
   expect read(tab, ".facts").starts_with("Takes 1 servant 4 min.")
+}
+
+test "starting over asks first, and works in the middle of an afternoon" {
+  tab = open_tab("/")
+  play_days(tab, 1)
+  tab.click("Start over")
+  tab.click("Cancel")
+  expect read(tab, "#day") == "2 of 30"
+  tab.click("Refuse to nap!")
+  tab.click("Start over")
+  tab.click("Abdicate")
+  expect read(tab, "#day, #cookies, #advance") == "1 of 30 | 50 | Refuse to nap!"
 }
 
 test "a month that's unfinished or lost is suggested again, whatever was picked last time" {

@@ -2,15 +2,15 @@
 // its form, a price, a chore or Nanny's choice would change those months, and fails here.
 // Each .txt was worked out apart from this program. Don't rewrite one to match a change.
 import json
-import test_tabs { open_tab }
+import test_tabs
 import ./balance { winning_game }
 import ./books { Entry, Statute }
 import ./chores { Chore }
 import ./decrees { Decree }
 import ./game { Game }
-import ./helpers { open_save, play_afternoon, read }
+import ./helpers { open_save, read }
 import ./months { Month }
-import ./sample_saves { last_morning, won_month, wound_back }
+import ./sample_saves { last_morning, won_month }
 import ./saving { Save, save }
 import ./time_to_spare { time_to_spare }
 
@@ -118,31 +118,4 @@ test "the page opens an old save on its last morning, with two decrees to repeal
 test "the page opens a month that was won at its ending" with test_tabs {
   tab = open_save(won_month)
   expect read(tab, "#day, #cookies, .ending h2") == "18 of 30 | 301 | Supper is served!"
-}
-
-test "late in a month, the night's report is that night's" with test_tabs {
-  tab = open_save(wound_back(last_morning, 25))
-  play_afternoon(tab)
-  expect read(tab, ".report h2, .earned, .overnight")
-    == "Asleep at 2:51 | +111 cookies"
-      + " | By candlelight, Nanny moves a servant from “Dry the sheets” to “Muffle the bell”."
-      + " That saves her 1 min."
-  tab.click("Wake up")
-  expect read(tab, "#day, #nap") == "27 of 30 | 2:50"
-  play_afternoon(tab)
-  expect read(tab, ".overnight")
-    == "Nanny paces all night, but finds no move that would save her a second."
-}
-
-test "a lost month ends with its latest nap, and its totals" with test_tabs {
-  tab = open_save(last_morning)
-  expect read(tab, ".forecast") == "This afternoon is the last. Nanny can do no more."
-
-  // Without today's decrees, the latest nap is the 25th day's. Nanny found no move on six nights.
-  tab.click("Repeal")
-  tab.click("Repeal")
-  play_afternoon(tab)
-  expect read(tab, ".ending p")
-    == "The King napped every day, and never later than 2:57. | History will call him Otto the Well Rested."
-  expect read(tab, ".totals dd") == "2,296 | 18 | 23"
 }

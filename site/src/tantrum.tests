@@ -1,4 +1,4 @@
-// The ticket's cases, played on the page.
+// Offering, throwing, refusing and repealing a tantrum on the page. game.tests has its rules.
 import test_tabs { BrowserTab, css, open_tab }
 import ./helpers { open_save, play_afternoon, play_days, read, start_month, tape, with_taped_stove }
 import ./sample_saves { taped_february, won_february, wound_back }
