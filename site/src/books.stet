@@ -25,26 +25,24 @@ pub fn Entry.earnings(self) -> Int {
   @end / 60
 }
 
-pub fn Entry.cuts(self, tape: Tape) -> Bool { @cut is some(cut) and cut.tape == tape }
-
 // It put `tape` back on the morning of `day`, when the statute book had `turn` lines.
 pub data Tantrum { tape: Tape, day: Size, turn: Size }
 
 pub fn is_cut(diary: [Entry], tantrum: Tantrum?, tape: Tape) -> Bool {
   // The Queen has cut it, and no tantrum on a later day has put it back.
   claim result == any i in 0..diary.size {
-    diary[i].cuts(tape)
+    diary[i].cut?.tape == tape
       and not (tantrum is some(thrown) and thrown.tape == tape and thrown.day > i + 1)
   }
 
-  last = diary.find_last_where(entry => entry.cuts(tape)) else return false
+  last = diary.find_last_where(entry => entry.cut?.tape == tape) else return false
   not (tantrum is some(thrown) and thrown.tape == tape and thrown.day > last + 1)
 }
 
 pub fn days_of_cuts(diary: [Entry], tape: Tape) -> List<Int> {
   var days = List<Int>()
   for i, entry in diary {
-    if entry.cuts(tape) { days.push(i + 1) }
+    if entry.cut?.tape == tape { days.push(i + 1) }
   }
 
   days

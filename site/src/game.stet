@@ -33,8 +33,10 @@ pub type Refusal =
 
 pub type TantrumRefusal = month_over | used | not_cut | circular(chain: List<Chore>)
 
-// `drafts` has the palace as it was before each of today's decrees, and `before_tantrum` as it was
-// before a tantrum that was thrown today.
+// The game as it was before one of today's deeds, each of which is a decree or the tantrum. `lines`
+// is how many the statute book had.
+data Checkpoint { palace: Palace, cookies: Int, lines: Size, tantrum: Tantrum? }
+
 pub type Game {
   pub readonly month: Month,
   pub readonly palace: Palace,
@@ -42,74 +44,48 @@ pub type Game {
   pub readonly statutes: List<Statute> = [],
   pub readonly diary: List<Entry> = [],
   pub readonly tantrum: Tantrum? = none,
-  drafts: List<Palace> = [],
-  before_tantrum: Palace? = none,
+  checkpoints: List<Checkpoint> = [],
 }
   // The King is never in debt, and no cookie comes from nowhere or goes missing.
-  claim @cookies >= 0
-  claim @cookies
-    == first_cookies
-      + @diary.sum(entry => entry.end / 60)
-      - @statutes.sum(statute => Int(statute.price))
-  claim @diary.size <= days_in_month and @drafts.size <= @statutes.size
+  claim 0 <= @cookies == cookies_left(@statutes, @diary)
+
   // Play stops at the first supper, which limits what can be earned, and so what can be bought.
+  claim @diary.size <= days_in_month and @statutes.size <= most_cookies
   claim every i in 1..@diary.size { @diary[i - 1].end < supper }
   claim every statute in @statutes { statute.price > 0 }
-  claim @statutes.size <= most_cookies
 
-  // Nothing happens to the palace that isn't in the books, and a repeal keeps that true.
+  // Nothing happens to the palace that isn't in the books.
   claim is_accounted_for(@month, @palace, @statutes, @diary, @tantrum)
-  claim every i in 0..@drafts.size {
-    lines = @statutes.size - @drafts.size + i
-    tantrum = if @tantrum is some(thrown) and thrown.turn <= lines { @tantrum } else { none }
-    is_accounted_for(@month, @drafts[i], @statutes[..lines], @diary, tantrum)
+
+  // There's a checkpoint for each of today's deeds, and none for an earlier day's.
+  claim every i, point in @checkpoints { @was_at(point, @earlier_deeds() + i) }
+  claim if @is_over() { @checkpoints.is_empty() }
+  claim every i, statute in @statutes { @is_dated(statute.day, i < @earlier_lines()) }
+  claim if @tantrum is some(thrown) {
+    thrown.turn <= @statutes.size and @is_dated(thrown.day, thrown.turn < @earlier_deeds())
   }
 
-  // Only today's tantrum can be taken back, and it has its turn among today's decrees.
-  claim if @before_tantrum is some(palace) {
-    @tantrum is some(thrown)
-      and not @is_over()
-      and thrown.day == @diary.size + 1
-      and @statutes.size - @drafts.size <= thrown.turn <= @statutes.size
-      and is_accounted_for(@month, palace, @statutes[..thrown.turn], @diary, none)
-  } else if @tantrum is some(thrown) {
-    thrown.day <= @diary.size and thrown.turn <= @statutes.size - @drafts.size
-  }
-
-  // The Queen cuts only on her own nights, so never in January, and never after supper.
-  claim every i in 0..@diary.size {
-    @diary[i].cut is none or (is_queens_day(@month, i + 1) and @diary[i].end < supper)
-  }
-
-  // She cuts only tape that the King has decreed, and can no longer repeal.
-  claim every entry in @diary {
+  // The Queen cuts only on her own nights, never after supper, and only tape that the King has
+  // decreed and can no longer repeal.
+  claim every i, entry in @diary {
     if entry.cut is some(cut) {
-      is_decreed(@statutes[..@statutes.size - @drafts.size], cut.tape)
+      is_queens_day(@month, i + 1)
+        and entry.end < supper
+        and is_decreed(@statutes[..@earlier_lines()], cut.tape)
     }
   }
 
   // A tantrum is for a tape that she cut on an earlier night, so there's none in January.
   claim if @tantrum is some(thrown) {
     @month != :january
-      and any i in 0..@diary.size { @diary[i].cuts(thrown.tape) and i + 1 < thrown.day }
-  }
-
-  // There's a draft for each of today's decrees, and none for an earlier day's.
-  claim if @is_over() { @drafts.is_empty() }
-  claim every i in 0..@statutes.size {
-    if i < @statutes.size - @drafts.size {
-      @statutes[i].day <= @diary.size
-    } else {
-      @statutes[i].day == @diary.size + 1
-    }
+      and any i in 0..@diary.size { @diary[i].cut?.tape == thrown.tape and i + 1 < thrown.day }
   }
 
   // The past is never rewritten, even by a method that's added later.
   claim every method {
-    sealed = (old self).statutes.size - (old self).drafts.size
     @month == (old self).month
       and @diary.starts_with((old self).diary)
-      and @statutes.starts_with((old self).statutes[..sealed])
+      and @statutes.starts_with((old self).statutes[..(old self).earlier_lines()])
   }
 
   // A tantrum never gives way to another. It can only be taken back, and only on its own morning.
@@ -118,6 +94,37 @@ pub type Game {
       @tantrum == thrown or (@tantrum is none and thrown.day == @diary.size + 1)
     }
   }
+
+spec fn cookies_left(statutes: [Statute], diary: [Entry]) -> Int {
+  first_cookies + diary.sum(entry => entry.end / 60) - statutes.sum(statute => Int(statute.price))
+}
+
+spec fn deed_count(lines: Int, tantrum: Tantrum?) -> Int {
+  if tantrum is none { lines } else { lines + 1 }
+}
+
+// How many deeds were done before today, and how many lines of the statute book they wrote.
+spec fn Game.earlier_deeds(self) -> Int { deed_count(@statutes.size, @tantrum) - @checkpoints.size }
+
+spec fn Game.earlier_lines(self) -> Int { @checkpoints.first()?.lines else @statutes.size }
+
+spec fn Game.is_dated(self, day: Int, is_earlier: Bool) -> Bool {
+  if is_earlier { day <= @diary.size } else { day == @diary.size + 1 }
+}
+
+// The checkpoint has just what the books give for the month's first so many deeds.
+spec fn Game.was_at(self, point: Checkpoint, deeds: Int) -> Bool {
+  is_thrown = @tantrum is some(thrown) and thrown.turn < deeds
+  point.tantrum == (if is_thrown { @tantrum } else { none })
+    and deed_count(point.lines, point.tantrum) == deeds
+    and point.lines <= @statutes.size
+    and 0 <= point.cookies == cookies_left(@statutes[..point.lines], @diary)
+    and is_accounted_for(@month, point.palace, @statutes[..point.lines], @diary, point.tantrum)
+}
+
+fn Game.checkpoint(self) -> Checkpoint {
+  Checkpoint { palace: @palace, cookies: @cookies, lines: @statutes.size, tantrum: @tantrum }
+}
 
 pub fn Game.new(month: Month) -> Game {
   claim result.month == month and identical(result.palace, Palace(month))
@@ -254,7 +261,10 @@ pub fn Game.enact(edit self, decree: Decree) fails Refusal {
       and statute.delay == Schedule(@palace).end - Schedule(before.palace).end
   }
 
-  claim if succeeds { identical(@drafts, before.drafts + [before.palace]) }
+  claim if succeeds {
+    identical(@checkpoints, before.checkpoints + [before.checkpoint()])
+  }
+
   claim if succeeds { identical(@palace, before.preview(decree)) }
 
   // The King never pays for an earlier nap.
@@ -275,9 +285,11 @@ pub fn Game.enact(edit self, decree: Decree) fails Refusal {
   }
 
   proof decree_is_accounted_for(@month, @palace, next, @statutes, @diary, @tantrum, statute)
+  @checkpoints.push(@checkpoint())
+  @palace = next
+
   @cookies -= price
   @statutes.push(statute)
-  @drafts.push(replace(edit @palace, next))
 }
 
 pub spec fn Game.allows_tantrum(self, tape: Tape) -> Bool {
@@ -365,8 +377,11 @@ pub fn Game.throw_tantrum(edit self, tape: Tape) fails TantrumRefusal {
 
   next = @preview_tantrum(tape)
   proof more_to_do_never_hastens_the_nap(@palace, next)
-  @tantrum = @tantrum_for(tape)
-  @before_tantrum = replace(edit @palace, next)
+  thrown = @tantrum_for(tape)
+  @checkpoints.push(@checkpoint())
+  @palace = next
+
+  @tantrum = thrown
 }
 
 pub fn Game.can_repeal(self) -> Bool {
@@ -374,41 +389,35 @@ pub fn Game.can_repeal(self) -> Bool {
     == ((@statutes.last() is some(statute) and statute.day > @diary.size)
       or (@tantrum is some(thrown) and thrown.day > @diary.size))
 
-  not @drafts.is_empty() or @before_tantrum is not none
+  not @checkpoints.is_empty()
 }
 
 // Takes back the latest thing that was done today: the tantrum, or a decree for a full refund.
 pub fn Game.repeal(edit self) {
   spec before = old self
-  claim if before.tantrum is some(thrown)
-      and thrown.day > before.diary.size
-      and thrown.turn == before.statutes.size {
-    @tantrum is none
-      and identical(some(@palace), before.before_tantrum)
-      and @statutes == before.statutes
-      and @cookies == before.cookies
+  claim if before.can_repeal() {
+    identical(@checkpoints + [@checkpoint()], before.checkpoints)
       and identical(@diary, before.diary)
-      and identical(@drafts, before.drafts)
-  } else if before.can_repeal() and before.statutes.last() is some(statute) {
-    @statutes + [statute] == before.statutes
-      and @cookies == before.cookies + statute.price
-      and @tantrum == before.tantrum
-      and identical(@diary, before.diary)
-      and identical(@drafts + [@palace], before.drafts)
   } else {
     identical(self, before)
   }
 
-  proof funds_are_limited(self)
-  if @tantrum?.turn == @statutes.size and @before_tantrum.take() is some(palace) {
-    @palace = palace
-    @tantrum = none
-    return
+  // The books lose that one deed, and no other.
+  claim if before.tantrum is some(thrown)
+      and thrown.day > before.diary.size
+      and thrown.turn == before.statutes.size {
+    @tantrum is none and @statutes == before.statutes and @cookies == before.cookies
+  } else if before.can_repeal() and before.statutes.last() is some(statute) {
+    @statutes + [statute] == before.statutes
+      and @cookies == before.cookies + statute.price
+      and @tantrum == before.tantrum
   }
 
-  @palace = @drafts.pop() else return
-  statute = @statutes.pop() else panic("each draft has a statute")
-  @cookies += statute.price
+  Checkpoint { palace, cookies, lines, tantrum } = @checkpoints.pop() else return
+  @palace = palace
+  @cookies = cookies
+  @statutes.truncate(lines)
+  @tantrum = tantrum
 }
 
 // Nothing calls this. It proves that a repeal puts back the whole game, just as it was.
@@ -519,8 +528,7 @@ pub fn Game.play_day(edit self) {
   if entry.move is some(move) { @palace = reassigned(@palace, move) }
   @cookies += entry.earnings()
   @diary.push(entry)
-  @drafts.clear()
-  @before_tantrum = none
+  @checkpoints.clear()
   prove every chore: Chore {
     @palace.needs(chore) == customary_needs(chore) + uncut_needs(@statutes, @diary, @tantrum, chore)
   } by {
