@@ -9,7 +9,7 @@ pub fn advice(game: Game) -> Text {
     "To stay up until supper, Sire, pick a gold chore and buy a decree. Only the longest chain sets the hour."
   } else if game.diary.is_empty() {
     "Splendid, Sire. When you are ready, refuse to nap. Every whole minute awake earns a cookie."
-  } else if not game.statutes.any(statute => statute.decree is :red_tape(_, _)) {
+  } else if not game.statutes.any(statute => statute.decree is :red_tape(_)) {
     "Save up for red tape, Sire. Make the first chore of one chain wait for the last chore of another."
   } else {
     "The {grudge(game.day()).name}'s fusses are half price today. {maxims[game.day() % maxims.size]}"

@@ -1,14 +1,16 @@
 // Whole months, played by simple strategies, to keep the game winnable but not by luck.
 import random
 import ./chores { Chore, Wing }
-import ./decrees { Decree }
+import ./decrees { Decree, Tape }
 import ./game { Game }
 import ./months { Month }
 import ./schedule { Schedule }
 
 const fusses = Chore.all.map(chore => Decree.fuss(chore))
 const offices = Wing.all.map(wing => Decree.office(wing))
-const red_tape = Chore.all.flat_map(chore => Chore.all.map(need => Decree.red_tape(chore, need)))
+
+const red_tape =
+  Chore.all.flat_map(chore => Chore.all.map(need => Decree.red_tape(Tape { chore, need })))
 
 // The decree that buys the most delay for each cookie, among those that he could afford tomorrow.
 fn best_bargain(game: Game, choices: [Decree]) -> Decree? {

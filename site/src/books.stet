@@ -2,17 +2,17 @@
 must not panic
 
 import ./chores { Chore, customary_needs }
-import ./decrees { Decree, Level, fuss_work, office_paperwork, top_level }
+import ./decrees { Decree, Level, Tape, fuss_work, office_paperwork, top_level }
 import ./months { Month }
 import ./nanny { Reassignment }
 import ./palace { Palace, Seconds }
-import ./queen { Cut, Tape }
+import ./queen { Cut }
 
 // `delay` is how much later the decree made the nap, when it was sealed.
 pub data Statute { decree: Decree, day: Size, level: Level, price: Size, delay: Int }
 
 pub fn Statute.tape(self) -> Tape? {
-  if @decree is :red_tape(chore, need) { Tape { chore, need } } else { none }
+  if @decree is :red_tape(tape) { tape } else { none }
 }
 
 // An afternoon, and the night after it. `saved` is the seconds that Nanny's move saved, once the
@@ -140,8 +140,8 @@ pub proof fn decree_is_accounted_for(
 ) {
   require is_accounted_for(month, before, statutes, diary, tantrum)
   require statute.decree.is_carried_out(statute.level, before, after)
-  require if statute.decree is :red_tape(chore, need) {
-    not before.needs(chore).has(need) and not is_cut(diary, tantrum, Tape { chore, need })
+  require if statute.decree is :red_tape(tape) {
+    not before.needs(tape.chore).has(tape.need) and not is_cut(diary, tantrum, tape)
   } else {
     statute.level == times_decreed(statutes, statute.decree) < top_level
   }

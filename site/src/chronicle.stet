@@ -1,7 +1,7 @@
 // The month so far: a chart of its naps, and the book of its decrees.
 import ./books { Statute, days_of_cuts }
+import ./decrees { Tape }
 import ./game { days_in_month, supper }
-import ./queen { Tape }
 import ./reign
 import ./wording { wording }
 import ./words { clock_face, cookie_count, time_span }

@@ -1,14 +1,13 @@
 // What the page makes of a save that it can't wholly read, or that the rules refuse.
 import json
 import test_tabs { BrowserTab, css, wait }
-import ./decrees { Decree }
 import ./helpers { open_save, play_afternoon, play_days, read, start_month, status }
 import ./months { Month }
 import ./sample_saves {
   february, goose_decree, stove_decree, stove_tantrum, taped_february, won_february, won_month,
   wound_back,
 }
-import ./saving { Save, SavedDecree }
+import ./saving { DecreeOnFile, Save, SavedDecree }
 
 with test_tabs
 
@@ -176,7 +175,7 @@ const early_month = Save {
 
 test "the page has every decree of a save, or else says that it's damaged" {
   set_time_limit(3m)
-  decree: Decree = each(
+  decree: DecreeOnFile = each(
     :fuss(:inspect_pillows),
     :fuss(:make_bed),
     :office(:garden),

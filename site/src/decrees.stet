@@ -12,17 +12,20 @@ pub const top_level = 3
 // An office adds this many minutes to each chore in its wing.
 pub const office_paperwork = 2
 
+// Red tape that makes `chore` wait for `need`.
+pub data Tape { chore: Chore, need: Chore }
+
 pub type Decree =
-  | fuss(Chore)                          // More work for one chore, which its crew shares.
-  | office(Wing)                         // Paperwork for every chore in a wing.
-  | red_tape(chore: Chore, need: Chore)  // The chore has to wait for another.
+  | fuss(Chore)     // More work for one chore, which its crew shares.
+  | office(Wing)    // Paperwork for every chore in a wing.
+  | red_tape(Tape)  // One more wait.
 
 // How many of a decree's series stood before it. Game proves that a month can't pay for more.
 pub type Level = Int where 0 <= it <= 10_000
 
 // All red tape is one series.
 pub fn Decree.is_in_series_with(self, other: Decree) -> Bool {
-  self == other or (self is :red_tape(_, _) and other is :red_tape(_, _))
+  self == other or (self is :red_tape(_) and other is :red_tape(_))
 }
 
 pub table fuss_work(level: Level) -> u16 {
@@ -38,7 +41,7 @@ pub fn Decree.full_price(self, level: Level) -> Size {
   match self {
     :fuss(_) => 30 + 30 * level * level
     :office(_) => 60 + 60 * level
-    :red_tape(_, _) => 80 + 100 * level + 20 * level * level
+    :red_tape(_) => 80 + 100 * level + 20 * level * level
   }
 }
 
@@ -57,7 +60,7 @@ pub spec fn Decree.new_paperwork(self, chore: Chore) -> Int {
 }
 
 pub spec fn Decree.new_needs(self, chore: Chore) -> [Chore] {
-  if self is :red_tape(tied, need) and tied == chore { [need] } else { [] }
+  if self is :red_tape(tape) and tape.chore == chore { [tape.need] } else { [] }
 }
 
 // `after` is `before` with this decree carried out, and with no other change.
@@ -71,11 +74,11 @@ pub spec fn Decree.is_carried_out(self, level: Level, before: Palace, after: Pal
 }
 
 pub spec fn Decree.is_circular(self, palace: Palace) -> Bool {
-  self is :red_tape(chore, need) and palace.network.follows(need, chore)
+  self is :red_tape(tape) and palace.network.follows(tape.need, tape.chore)
 }
 
 pub spec fn Decree.is_needless(self, palace: Palace) -> Bool {
-  self is :red_tape(chore, need) and palace.network.follows(chore, need)
+  self is :red_tape(tape) and palace.network.follows(tape.chore, tape.need)
 }
 
 // Fails with a Circle if the decree is red tape that would close one.
@@ -89,7 +92,7 @@ pub fn Decree.applied_to(self, take palace: Palace, level: Level) -> Palace {
   claim if succeeds { @is_carried_out(level, palace, result) }
   claim fails == @is_circular(palace)
   claim if fails Circle { chain } {
-    self is :red_tape(chore, need) and palace.network.leads(chain, chore, need)
+    self is :red_tape(tape) and palace.network.leads(chain, tape.chore, tape.need)
   }
 
   // The King never pays to have a chore hurried, a servant moved or a wait lifted.
@@ -115,7 +118,7 @@ pub fn Decree.applied_to(self, take palace: Palace, level: Level) -> Palace {
 
       if chore.wing == wing { next.jobs[Int(chore)].paperwork += office_paperwork }
     }
-    :red_tape(chore, need) => next.network.link(chore, need)
+    :red_tape(tape) => next.network.link(tape.chore, tape.need)
   }
 
   next

@@ -1,7 +1,7 @@
 // The selected chore, and the decrees that could slow it down.
 import icons { Icon }
 import ./chores { Chore }
-import ./decrees { Decree, fuss_work, office_paperwork, top_level }
+import ./decrees { Decree, Tape, fuss_work, office_paperwork, top_level }
 import ./drafting
 import ./offer { offer_for }
 import ./reign
@@ -81,7 +81,7 @@ view DecreeCard(id: HtmlName, kind: Str, decree: Decree, effect: Str) {
 
 view TapeCard(chore: Chore) {
   // Red tape costs the same whichever chores it ties.
-  live sample = Decree.red_tape(chore, chore)
+  live sample = Decree.red_tape(Tape { chore, need: chore })
   live level = reign.game.level(@sample)
 
   <button

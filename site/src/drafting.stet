@@ -1,10 +1,9 @@
 // The state of the King's desk: the chore that he's looking at, and the decree that he's weighing.
 import widgets/toasts
 import ./chores { Chore }
-import ./decrees { Decree }
+import ./decrees { Decree, Tape }
 import ./game { Refusal }
 import ./offer { offer_for }
-import ./queen { Tape }
 import ./reign
 import ./words { cookie_count }
 
@@ -29,7 +28,7 @@ tested claim if @preview is some(offer) {
   match offer.decree {
     :fuss(chore) => @leaf == :today and chore == @selected
     :office(wing) => @leaf == :today and wing == @selected.wing
-    :red_tape(chore, _) => @is_holding_tape and chore == @selected
+    :red_tape(tape) => @is_holding_tape and tape.chore == @selected
   }
 }
 
@@ -48,7 +47,7 @@ pub fn turn_to(next: Leaf) {
 pub fn weigh(decree: Decree?) { @weighed = decree }
 
 pub fn point_at(chore: Chore) {
-  if @is_holding_tape { weigh(:red_tape(@selected, chore)) }
+  if @is_holding_tape { weigh(:red_tape(Tape { chore: @selected, need: chore })) }
 }
 
 pub fn pick(chore: Chore) {
@@ -58,7 +57,7 @@ pub fn pick(chore: Chore) {
   } else if chore == @selected {
     put_down()
   } else {
-    seal(:red_tape(@selected, chore))
+    seal(:red_tape(Tape { chore: @selected, need: chore }))
   }
 }
 

@@ -10,7 +10,7 @@ fn buy(tab: BrowserTab, decree: Decree) {
   targets: List<Text> = match decree {
     :fuss(chore) => [chore.title, css("#fuss")]
     :office(wing) => [wing.chores()[0].title, css("#office")]
-    :red_tape(chore, need) => [chore.title, css("#red-tape"), need.title]
+    :red_tape(tape) => [tape.chore.title, css("#red-tape"), tape.need.title]
   }
 
   for target in targets { tab.click(target) }
@@ -28,8 +28,7 @@ test "a whole month can be won by clicking, and the record outlasts it" {
   }
 
   expect read(tab, ".forecast") == "This afternoon is the last. Nanny can do no more."
-  expect tab.count(css(".ribbon"))
-    == plan.statutes.count(statute => statute.decree is :red_tape(_, _))
+  expect tab.count(css(".ribbon")) == plan.statutes.count(statute => statute.decree is :red_tape(_))
   play_afternoon(tab)
   expect read(tab, "#cookies, .ending h2") == "{plan.cookies} | Supper is served!"
   expect tab.attribute(css(".king"), "data-mood") == "feasting"

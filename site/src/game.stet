@@ -7,11 +7,11 @@ import ./books {
   standing_tapes, times_decreed, uncut_needs,
 }
 import ./chores { Chore, customary_needs }
-import ./decrees { Decree, Level, decree_never_hastens_the_nap, top_level }
+import ./decrees { Decree, Level, Tape, decree_never_hastens_the_nap, top_level }
 import ./months { Month }
 import ./nanny { best_reassignment, end_after, is_possible, reassigned }
 import ./palace { Job, Palace, Seconds }
-import ./queen { Cut, Tape, best_cut, is_queens_day, without }
+import ./queen { Cut, best_cut, is_queens_day, without }
 import ./schedule { Schedule, more_to_do_never_hastens_the_nap }
 
 pub const days_in_month = 30
@@ -163,11 +163,11 @@ pub fn Game.cut_tapes(self) -> List<Tape> {
 
 // This very tape lies cut.
 pub fn Game.forbids(self, decree: Decree) -> Bool {
-  decree is :red_tape(chore, need) and is_cut(@diary, @tantrum, Tape { chore, need })
+  decree is :red_tape(tape) and is_cut(@diary, @tantrum, tape)
 }
 
 pub fn Game.level(self, decree: Decree) -> Level {
-  claim if decree is :red_tape(_, _) {
+  claim if decree is :red_tape(_) {
     result == @statutes.count(
       statute => statute.tape() is some(tape) and not is_cut(@diary, @tantrum, tape)
     )
@@ -190,7 +190,7 @@ pub spec fn Game.allows(self, decree: Decree) -> Bool {
 }
 
 pub spec fn Game.has_run_out_of(self, decree: Decree) -> Bool {
-  decree is not :red_tape(_, _) and times_decreed(@statutes, decree) >= top_level
+  decree is not :red_tape(_) and times_decreed(@statutes, decree) >= top_level
 }
 
 // The reason that the King is given is a true one, and a rule is named before a price. The
@@ -202,8 +202,8 @@ pub spec fn Game.is_reason(self, refusal: Refusal, decree: Decree) -> Bool {
     :cut_by_queen => not @is_over() and @forbids(decree)
     :circular(chain) => not @is_over()
       and not @forbids(decree)
-      and decree is :red_tape(chore, need)
-      and @palace.network.leads(chain, chore, need)
+      and decree is :red_tape(tape)
+      and @palace.network.leads(chain, tape.chore, tape.need)
     :already_waits => not @is_over()
       and not @forbids(decree)
       and decree.is_needless(@palace)
@@ -220,14 +220,14 @@ pub fn Game.preview(self, decree: Decree) -> Palace fails Refusal {
   claim if fails refusal { @is_reason(refusal, decree) }
 
   if @is_over() { fail Refusal.month_over }
-  if decree is not :red_tape(_, _) and @level(decree) >= top_level { fail Refusal.no_more_room }
+  if decree is not :red_tape(_) and @level(decree) >= top_level { fail Refusal.no_more_room }
   if @forbids(decree) { fail Refusal.cut_by_queen }
   next = decree.applied_to(@palace, @level(decree)) catch circle {
     fail Refusal.circular(circle.chain)
   }
 
-  if decree is :red_tape(chore, need)
-      and not @palace.network.chains_from(need)[Int(chore)].is_empty() {
+  if decree is :red_tape(tape)
+      and not @palace.network.chains_from(tape.need)[Int(tape.chore)].is_empty() {
     fail Refusal.already_waits
   }
 
@@ -280,8 +280,8 @@ pub fn Game.enact(edit self, decree: Decree) fails Refusal {
   proof decree_never_hastens_the_nap(decree, level, @palace, next)
   delay = Int(Schedule(next).end) - Schedule(@palace).end
   statute = Statute { decree, day, level, price, delay }
-  prove if decree is :red_tape(chore, need) {
-    @palace.network.follows(need, need) and not @palace.needs(chore).has(need)
+  prove if decree is :red_tape(tape) {
+    @palace.network.follows(tape.need, tape.need) and not @palace.needs(tape.chore).has(tape.need)
   }
 
   proof decree_is_accounted_for(@month, @palace, next, @statutes, @diary, @tantrum, statute)

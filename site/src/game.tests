@@ -25,9 +25,16 @@ test "a fuss delays the nap only if it's on the longest chain" {
 test "each refusal gives its reason" {
   var game = Game(:january)
   expect game.enact(:office(:kitchen)) fails Refusal.too_dear(10)
-  expect game.enact(:red_tape(:wake_cow, :milk_cow)) fails Refusal.circular([:wake_cow, :milk_cow])
-  expect game.enact(:red_tape(:wake_cow, :wake_cow)) fails Refusal.circular([:wake_cow])
-  expect game.enact(:red_tape(:taste_milk, :wake_cow)) fails Refusal.already_waits
+  expect game.enact(:red_tape(Tape { chore: :wake_cow, need: :milk_cow })) fails Refusal.circular([
+    :wake_cow, :milk_cow,
+  ])
+  expect game.enact(:red_tape(Tape { chore: :wake_cow, need: :wake_cow })) fails Refusal.circular([
+    :wake_cow,
+  ])
+  expect game.enact(:red_tape(Tape {
+    chore: :taste_milk,
+    need: :wake_cow,
+  })) fails Refusal.already_waits
 
   game = after_idle_days(12)
   for _ in 0..3 { game.enact(:fuss(:wake_cow)) }
@@ -88,16 +95,18 @@ fn describe(game: Game) -> Text {
 }
 
 fn next_tape_price(game: Game) -> Int {
-  sample = Decree.red_tape(:wake_cow, :wake_cow)
+  sample = Decree.red_tape(Tape { chore: :wake_cow, need: :wake_cow })
   sample.price(game.level(sample), game.day())
 }
 
 const stove_tape = Tape { chore: :light_stove, need: :draw_curtains }
+const reversed_stove_tape = Tape { chore: :draw_curtains, need: :light_stove }
+const monsters_tape = Tape { chore: :light_stove, need: :evict_monsters }
 
 // The stove is taped to the curtains on day 2, and it's now the morning of day 5.
 fn with_taped_stove(month: Month) -> Game {
   var game = after_idle_days(1, month: month)
-  game.enact(:red_tape(:light_stove, :draw_curtains))
+  game.enact(:red_tape(stove_tape))
   for _ in 2..5 { game.play_day() }
   game
 }
@@ -117,15 +126,15 @@ test "the Queen cuts after the afternoon is paid, and Nanny moves in the palace 
 test "a cut tape can't be tied again, and is otherwise gone" {
   var game = with_taped_stove(:february)
   game.play_day()
-  expect game.enact(:red_tape(:light_stove, :draw_curtains)) fails Refusal.cut_by_queen
-  game.enact(:red_tape(:light_stove, :evict_monsters))
+  expect game.enact(:red_tape(stove_tape)) fails Refusal.cut_by_queen
+  game.enact(:red_tape(monsters_tape))
   expect describe(game) == "day 6, 123 cookies, nap at 1:45"
   game.repeal()
-  game.enact(:red_tape(:draw_curtains, :light_stove))
+  game.enact(:red_tape(reversed_stove_tape))
   expect game.cookies == 123
 
   // The cut tape would now be a circle too, and too dear.
-  expect game.enact(:red_tape(:light_stove, :draw_curtains)) fails Refusal.cut_by_queen
+  expect game.enact(:red_tape(stove_tape)) fails Refusal.cut_by_queen
 }
 
 test "of two cuts that save the same, she cuts the older tape" {
@@ -134,7 +143,7 @@ test "of two cuts that save the same, she cuts the older tape" {
   (tapes, nap) = each(([peacocks, cow], "1:44"), ([cow, peacocks], "1:42"))
   var game = after_idle_days(9, month: :february)
   expect game.cookies == 287
-  for tape in tapes { game.enact(:red_tape(tape.chore, tape.need)) }
+  for tape in tapes { game.enact(:red_tape(tape)) }
   expect describe(game) == "day 10, 7 cookies, nap at 2:08"
   game.play_day()
   expect game.diary[9].cut == Cut { tape: tapes[0], saved: 21 * 60 + 30 }
@@ -143,8 +152,8 @@ test "of two cuts that save the same, she cuts the older tape" {
 
 test "a cut saves little if another tape backs it up" {
   var game = after_idle_days(9, month: :february)
-  game.enact(:red_tape(:hush_peacocks, :draw_curtains))
-  game.enact(:red_tape(:light_stove, :draw_curtains))
+  game.enact(:red_tape(Tape { chore: :hush_peacocks, need: :draw_curtains }))
+  game.enact(:red_tape(stove_tape))
   expect describe(game) == "day 10, 7 cookies, nap at 1:50"
   game.play_day()
   expect game.diary[9].cut == Cut { tape: stove_tape, saved: 15 } and game.diary[9].saved == 4 * 60
@@ -154,7 +163,7 @@ test "a cut saves little if another tape backs it up" {
 test "she leaves a tape that gains nothing" {
   var game = after_idle_days(4, month: :february)
   expect game.cookies == 162
-  game.enact(:red_tape(:light_lamp, :wake_cow))
+  game.enact(:red_tape(Tape { chore: :light_lamp, need: :wake_cow }))
   game.play_day()
   expect game.diary[4].cut is none and next_tape_price(game) == 200
   expect describe(game) == "day 6, 107 cookies, nap at 1:25"
@@ -174,8 +183,6 @@ test "she doesn't come after an afternoon that wins the month" {
   expect game.is_won() and game.diary[4].cut is none and game.tapes() == [stove_tape]
 }
 
-const monsters_tape = Tape { chore: :light_stove, need: :evict_monsters }
-
 // It's February, and the Queen cut the stove's tape on day 5.
 fn with_cut_stove(day: Int) -> Game {
   var game = with_taped_stove(:february)
@@ -191,8 +198,8 @@ test "a tantrum puts a cut tape back for nothing, and it counts toward the next 
   expect describe(game) == "day 6, 203 cookies, nap at 1:49" and next_tape_price(game) == 200
   expect game.threatened_cut() == Cut { tape: stove_tape, saved: 23 * 60 }
   expect game.statutes == with_cut_stove(6).statutes
-  expect game.enact(:red_tape(:light_stove, :draw_curtains)) fails Refusal.already_waits
-  expect game.enact(:red_tape(:draw_curtains, :light_stove)) fails Refusal.circular(_)
+  expect game.enact(:red_tape(stove_tape)) fails Refusal.already_waits
+  expect game.enact(:red_tape(reversed_stove_tape)) fails Refusal.circular(_)
 }
 
 test "a tantrum is repealed in its turn, between the day's decrees" {
@@ -222,13 +229,13 @@ test "a tantrum that's kept can't be repealed, and a second cut is for good" {
   expect game.diary[9].cut == Cut { tape: stove_tape, saved: 6 * 60 }
   expect describe(game) == "day 11, 417 cookies, nap at 1:29" and next_tape_price(game) == 80
   expect game.throw_tantrum(stove_tape) fails TantrumRefusal.used
-  expect game.enact(:red_tape(:light_stove, :draw_curtains)) fails Refusal.cut_by_queen
+  expect game.enact(:red_tape(stove_tape)) fails Refusal.cut_by_queen
 }
 
 test "a tape that's put back keeps its first age for the Queen's ties" {
   var game = with_cut_stove(10)
   expect game.cookies == 304
-  game.enact(:red_tape(:gather_down, :sing_lullaby))
+  game.enact(:red_tape(Tape { chore: :gather_down, need: :sing_lullaby }))
   game.throw_tantrum(stove_tape)
   expect describe(game) == "day 10, 224 cookies, nap at 2:12" and next_tape_price(game) == 360
   expect game.tapes().map(tape => queen.time_saved(game.palace, tape)) == [1410, 1410]
@@ -239,14 +246,14 @@ test "a tape that's put back keeps its first age for the Queen's ties" {
 
 test "a tape that's put back has its old place among its chore's waits" {
   var game = with_cut_stove(6)
-  game.enact(:red_tape(:light_stove, :evict_monsters))
+  game.enact(:red_tape(monsters_tape))
   game.throw_tantrum(stove_tape)
   expect game.palace.needs(:light_stove) == [:draw_curtains, :evict_monsters]
 }
 
 test "a tantrum that would close a circle is refused, and is still unused" {
   var game = with_cut_stove(6)
-  game.enact(:red_tape(:evict_monsters, :light_stove))
+  game.enact(:red_tape(Tape { chore: :evict_monsters, need: :light_stove }))
   before = game
   expect game.throw_tantrum(stove_tape) fails TantrumRefusal.circular([
     :light_stove, :evict_monsters, :draw_curtains,
@@ -258,8 +265,8 @@ test "a tantrum that would close a circle is refused, and is still unused" {
 
 test "a tape can be put back though its chore now waits for the other anyway" {
   var game = with_cut_stove(10)
-  game.enact(:red_tape(:light_stove, :find_sock))
-  game.enact(:red_tape(:find_sock, :draw_curtains))
+  game.enact(:red_tape(Tape { chore: :light_stove, need: :find_sock }))
+  game.enact(:red_tape(Tape { chore: :find_sock, need: :draw_curtains }))
   before = describe(game)
   game.throw_tantrum(stove_tape)
   expect describe(game) == before and game.tapes().size == 3

@@ -1,6 +1,6 @@
 // The lines on the timeline, each from the end of a chore to the start of one that waits for it.
 import ./chores { Chore, chore_count, customary_needs }
-import ./queen { Tape }
+import ./decrees { Tape }
 import ./reign
 import ./ruler { Ruler }
 

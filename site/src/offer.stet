@@ -2,9 +2,8 @@
 must not panic
 
 import ./books { Statute }
-import ./decrees { Decree, Level }
+import ./decrees { Decree, Level, Tape }
 import ./game { Game, Refusal }
-import ./queen { Tape }
 import ./schedule { Schedule }
 
 // `schedule` is the afternoon as it would be, and `delay` is how much later its nap is.

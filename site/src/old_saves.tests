@@ -6,7 +6,7 @@ import test_tabs
 import ./balance { winning_game }
 import ./books { Entry, Statute }
 import ./chores { Chore }
-import ./decrees { Decree }
+import ./decrees { Decree, Tape }
 import ./game { Game }
 import ./helpers { open_save, read }
 import ./months { Month }
@@ -36,7 +36,7 @@ fn describe_statute(statute: Statute) -> Text {
   decree = match statute.decree {
     :fuss(chore) => "fuss over {chore.name}"
     :office(wing) => "office in the {wing.name}"
-    :red_tape(chore, need) => "{chore.name} waits for {need.name}"
+    :red_tape(tape) => "{tape.chore.name} waits for {tape.need.name}"
   }
 
   "{decree}, for {statute.price} cookies, gains {statute.delay} s"
@@ -103,7 +103,7 @@ test "every save is replayed at the same prices" {
   expect prices(:fuss(:wake_cow), 3) == [30, 60, 150]
   expect prices(:fuss(:make_bed), 3) == [15, 30, 75]
   expect prices(:office(:bedroom), 3) == [60, 120, 180]
-  expect prices(:red_tape(:make_bed, :light_lamp), 9)
+  expect prices(:red_tape(Tape { chore: :make_bed, need: :light_lamp }), 9)
     == [80, 200, 360, 560, 800, 1080, 1400, 1760, 2160]
 }
 

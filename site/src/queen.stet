@@ -2,15 +2,13 @@
 must not panic
 
 import ./chores { Chore }
+import ./decrees { Tape }
 import ./months { Month }
 import ./palace { Palace }
 import ./schedule { Schedule }
 
 pub const days_between_visits = 5
 pub const last_visit = 25
-
-// Red tape that makes `chore` wait for `need`.
-pub data Tape { chore: Chore, need: Chore }
 
 // `saved` is how many seconds sooner the cut brings the nap.
 pub data Cut { tape: Tape, saved: Int }

@@ -1,6 +1,7 @@
 // What the page says while the King picks a chore to wait for, and when he picks a circle.
 import widgets/dialog
 import ./chores { Chore }
+import ./decrees { Tape }
 import ./drafting
 import ./offer { Offer }
 import ./reign
@@ -9,7 +10,8 @@ import ./words { quoted, time_span }
 type Verdict = later(Int) | no_later | cut | circular | already_waits
 
 fn verdict_on(need: Chore) -> Verdict {
-  offer = Offer(reign.game, :red_tape(drafting.selected, need)) catch refusal {
+  tape = Tape { chore: drafting.selected, need }
+  offer = Offer(reign.game, :red_tape(tape)) catch refusal {
     return match refusal {
       :cut_by_queen => :cut
       :circular(_) => :circular

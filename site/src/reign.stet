@@ -1,10 +1,10 @@
 // The game that's being played, and how far through the day the page has got.
 import widgets/toasts
 import ./books { is_cut }
-import ./decrees { Decree }
+import ./decrees { Decree, Tape }
 import ./game { Game, Refusal, TantrumRefusal }
 import ./months { Month }
-import ./queen { Tape, is_queens_day }
+import ./queen { is_queens_day }
 import ./save_store { save_store }
 import ./schedule { Schedule }
 import ./time_to_spare { time_to_spare }

@@ -3,13 +3,34 @@
 must not panic
 
 import json { Json, RawJson }
-import ./chores { Chore }
-import ./decrees { Decree }
+import ./chores { Chore, Wing }
+import ./decrees { Decree, Tape }
 import ./game { Game, days_in_month }
 import ./months { Month }
-import ./queen { Tape }
 
-pub data SavedDecree { day: Int, decree: Decree }
+// A decree as saves spell it, with a tape's two chores side by side. Players have these, so this
+// can't follow Decree's shape.
+pub type DecreeOnFile = fuss(Chore) | office(Wing) | red_tape(chore: Chore, need: Chore)
+
+fn DecreeOnFile.new(decree: Decree) -> DecreeOnFile {
+  claim result.in_game() == decree
+
+  match decree {
+    :fuss(chore) => :fuss(chore)
+    :office(wing) => :office(wing)
+    :red_tape(tape) => :red_tape(tape.chore, tape.need)
+  }
+}
+
+fn DecreeOnFile.in_game(self) -> Decree {
+  match self {
+    :fuss(chore) => :fuss(chore)
+    :office(wing) => :office(wing)
+    :red_tape(chore, need) => :red_tape(Tape { chore, need })
+  }
+}
+
+pub data SavedDecree { day: Int, decree: DecreeOnFile }
 SavedDecree is Json
 
 // `turn` is how many of the save's decrees came before it, which matters to prices and repeals.
@@ -92,7 +113,11 @@ pub fn Wins.add(edit self, month: Month, day: Int) {
 }
 
 pub fn save(game: Game) -> Save {
-  decrees = game.statutes.map(statute => SavedDecree { day: statute.day, decree: statute.decree })
+  decrees = game.statutes.map(statute => SavedDecree {
+    day: statute.day,
+    decree: DecreeOnFile(statute.decree),
+  })
+
   tantrum = game.tantrum.map(thrown => SavedTantrum {
     day: thrown.day,
     turn: thrown.turn,
@@ -142,7 +167,7 @@ fn Save.tantrums_turn(self) -> Size {
 fn replay_decrees(decrees: [SavedDecree], edit game: Game) {
   for saved in decrees {
     if saved.day == game.day() {
-      game.enact(saved.decree) catch _ { continue }
+      game.enact(saved.decree.in_game()) catch _ { continue }
     }
   }
 }

@@ -57,7 +57,7 @@ test "a game with a tantrum loads as it was saved" (steps: [LateStep; 8]) {
   for step in steps {
     match step {
       :fuss => game.enact(:fuss(:light_stove)) catch _ { continue }
-      :buy(i) => game.enact(:red_tape(tapes[i].chore, tapes[i].need)) catch _ { continue }
+      :buy(i) => game.enact(:red_tape(tapes[i])) catch _ { continue }
       :howl(i) => game.throw_tantrum(tapes[i]) catch _ { continue }
       :repeal => game.repeal()
       :play_day => game.play_day()
@@ -73,4 +73,18 @@ test "a tantrum's turn is saved, since a tape that's bought after it costs more"
   text = taped_february(9, later_decrees: [goose_decree], tantrum: stove_tantrum(10, turn))
   game = json.decode<Save>(text).load()
   expect game.cookies == cookies and json.encode(save(game)) == text
+}
+
+test "a tape is read only as a pair of chores" {
+  (tape, count) = each(
+    (`["light_stove","draw_curtains"]`, 1),
+    (`["light_stove","draw_curtains","make_bed"]`, 0),
+    (`[["light_stove","draw_curtains"]]`, 0),
+    (`{"chore":"light_stove","need":"draw_curtains"}`, 0),
+    (`"light_stove"`, 0),
+    (`null`, 0),
+  )
+
+  saved = read_save(`{"decrees":[{"day":2,"decree":{"red_tape":` + tape + `}}]}`)
+  expect saved?.decrees.size == count and saved?.is_partial == (count == 0)
 }

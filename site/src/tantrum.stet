@@ -1,7 +1,7 @@
 // Where the King picks a cut tape to howl for, or is told why he can't.
+import ./decrees { Tape }
 import ./drafting
 import ./offer { tantrum_delay }
-import ./queen { Tape }
 import ./reign
 import ./wording { wording }
 import ./words { describe_tape, time_span }
@@ -59,7 +59,7 @@ view TantrumCard(tape: Tape) {
     <span class="kind">
       if @delay is none { "No tantrum for" } else { "Throw a tantrum for" }
     </span>
-    <strong>{wording(:red_tape(tape.chore, tape.need), 0)}</strong>
+    <strong>{wording(:red_tape(tape), 0)}</strong>
     <span class="outcome" class.matters={(@delay else 0) > 0}>
       match @delay {
         none => "It would now close a circle"

@@ -7,7 +7,7 @@ pub fn wording(decree: Decree, level: Size) -> Text {
   match decree {
     :fuss(chore) => fusses(chore)[level]
     :office(wing) => "Found the {offices(wing)[level]}"
-    :red_tape(chore, need) => "{quoted(chore)} shall wait for {quoted(need)}"
+    :red_tape(tape) => "{quoted(tape.chore)} shall wait for {quoted(tape.need)}"
   }
 }
 

@@ -1,6 +1,6 @@
 // How times, chores and tapes are written on the page.
 import ./chores { Chore }
-import ./queen { Tape }
+import ./decrees { Tape }
 
 // The time of day, so many seconds after lunch ends at one.
 pub fn clock_face(seconds: Int) -> Text {
