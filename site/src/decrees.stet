@@ -20,13 +20,9 @@ pub type Decree =
   | office(Wing)    // Paperwork for every chore in a wing.
   | red_tape(Tape)  // One more wait.
 
-// How many of a decree's series stood before it. Game proves that a month can't pay for more.
+// How many fusses its chore had before it, how many offices its wing had, or how many tapes stood.
+// Game proves that a month can't pay for more.
 pub type Level = Int where 0 <= it <= 10_000
-
-// All red tape is one series.
-pub fn Decree.is_in_series_with(self, other: Decree) -> Bool {
-  self == other or (self is :red_tape(_) and other is :red_tape(_))
-}
 
 pub table fuss_work(level: Level) -> u16 {
   0    => 6
@@ -37,11 +33,13 @@ pub table fuss_work(level: Level) -> u16 {
 // The King holds a grudge against a different wing each day, and its fusses are half price.
 pub fn grudge(day: Size) -> Wing { Wing.all[day % wing_count] }
 
+pub fn tape_price(level: Level) -> Size { 80 + 100 * level + 20 * level * level }
+
 pub fn Decree.full_price(self, level: Level) -> Size {
   match self {
     :fuss(_) => 30 + 30 * level * level
     :office(_) => 60 + 60 * level
-    :red_tape(_) => 80 + 100 * level + 20 * level * level
+    :red_tape(_) => tape_price(level)
   }
 }
 

@@ -1,7 +1,7 @@
 // The selected chore, and the decrees that could slow it down.
 import icons { Icon }
 import ./chores { Chore }
-import ./decrees { Decree, Tape, fuss_work, office_paperwork, top_level }
+import ./decrees { Decree, fuss_work, office_paperwork, top_level }
 import ./drafting
 import ./offer { offer_for }
 import ./reign
@@ -26,7 +26,7 @@ pub view Desk() {
       decree={:office(@chore.wing)}
       effect="{office_paperwork} min of paperwork on every {@chore.wing.name} chore."
     />
-    <TapeCard chore={@chore}/>
+    <TapeCard/>
   </div>
 }
 
@@ -79,21 +79,17 @@ view DecreeCard(id: HtmlName, kind: Str, decree: Decree, effect: Str) {
   </button>
 }
 
-view TapeCard(chore: Chore) {
-  // Red tape costs the same whichever chores it ties.
-  live sample = Decree.red_tape(Tape { chore, need: chore })
-  live level = reign.game.level(@sample)
-
+view TapeCard() {
   <button
     id="red-tape"
     class="plain decree"
     aria-pressed={drafting.is_holding_tape}
     on.click={drafting.toggle_tape()}
   >
-    <span class="kind">"Red tape no. {@level + 1}"</span>
+    <span class="kind">"Red tape no. {reign.game.tape_level() + 1}"</span>
     <strong>"Make it wait for another chore…"</strong>
     <span class="effect">"Tie the start of one chain to the end of another."</span>
-    <Price cookies={@sample.price(@level, reign.game.day())}/>
+    <Price cookies={reign.game.next_tape_price()}/>
   </button>
 }
 

@@ -7,7 +7,7 @@ import ./books {
   standing_tapes, times_decreed, uncut_needs,
 }
 import ./chores { Chore, customary_needs }
-import ./decrees { Decree, Level, Tape, decree_never_hastens_the_nap, top_level }
+import ./decrees { Decree, Level, Tape, decree_never_hastens_the_nap, tape_price, top_level }
 import ./months { Month }
 import ./nanny { best_reassignment, end_after, is_possible, reassigned }
 import ./palace { Job, Palace, Seconds }
@@ -175,9 +175,21 @@ pub fn Game.level(self, decree: Decree) -> Level {
     result == times_decreed(@statutes, decree)
   }
 
-  @statutes.count(
-    statute => statute.decree.is_in_series_with(decree) and not @forbids(statute.decree)
-  )
+  if decree is :red_tape(_) { return @tape_level() }
+  @statutes.count(statute => statute.decree == decree)
+}
+
+pub fn Game.tape_level(self) -> Level {
+  @statutes.count(statute => statute.decree is :red_tape(_) and not @forbids(statute.decree))
+}
+
+pub fn Game.next_tape_price(self) -> Size {
+  // Red tape costs the same whichever chores it ties.
+  claim every tape: Tape {
+    result == Decree.red_tape(tape).price(@level(:red_tape(tape)), @day())
+  }
+
+  tape_price(@tape_level())
 }
 
 // The decree could be sealed today, if the King had the cookies.

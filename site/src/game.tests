@@ -94,11 +94,6 @@ fn describe(game: Game) -> Text {
   "day {game.day()}, {game.cookies} cookies, nap at {clock_face(Schedule(game.palace).end)}"
 }
 
-fn next_tape_price(game: Game) -> Int {
-  sample = Decree.red_tape(Tape { chore: :wake_cow, need: :wake_cow })
-  sample.price(game.level(sample), game.day())
-}
-
 const stove_tape = Tape { chore: :light_stove, need: :draw_curtains }
 const reversed_stove_tape = Tape { chore: :draw_curtains, need: :light_stove }
 const monsters_tape = Tape { chore: :light_stove, need: :evict_monsters }
@@ -147,7 +142,7 @@ test "of two cuts that save the same, she cuts the older tape" {
   expect describe(game) == "day 10, 7 cookies, nap at 2:08"
   game.play_day()
   expect game.diary[9].cut == Cut { tape: tapes[0], saved: 21 * 60 + 30 }
-  expect describe(game) == "day 11, 75 cookies, nap at {nap}" and next_tape_price(game) == 200
+  expect describe(game) == "day 11, 75 cookies, nap at {nap}" and game.next_tape_price() == 200
 }
 
 test "a cut saves little if another tape backs it up" {
@@ -165,7 +160,7 @@ test "she leaves a tape that gains nothing" {
   expect game.cookies == 162
   game.enact(:red_tape(Tape { chore: :light_lamp, need: :wake_cow }))
   game.play_day()
-  expect game.diary[4].cut is none and next_tape_price(game) == 200
+  expect game.diary[4].cut is none and game.next_tape_price() == 200
   expect describe(game) == "day 6, 107 cookies, nap at 1:25"
 }
 
@@ -195,7 +190,7 @@ test "a tantrum puts a cut tape back for nothing, and it counts toward the next 
   var game = with_cut_stove(6)
   expect game.throw_tantrum(monsters_tape) fails TantrumRefusal.not_cut
   game.throw_tantrum(stove_tape)
-  expect describe(game) == "day 6, 203 cookies, nap at 1:49" and next_tape_price(game) == 200
+  expect describe(game) == "day 6, 203 cookies, nap at 1:49" and game.next_tape_price() == 200
   expect game.threatened_cut() == Cut { tape: stove_tape, saved: 23 * 60 }
   expect game.statutes == with_cut_stove(6).statutes
   expect game.enact(:red_tape(stove_tape)) fails Refusal.already_waits
@@ -227,7 +222,7 @@ test "a tantrum that's kept can't be repealed, and a second cut is for good" {
   expect describe(game) == "day 10, 378 cookies, nap at 1:39"
   game.play_day()
   expect game.diary[9].cut == Cut { tape: stove_tape, saved: 6 * 60 }
-  expect describe(game) == "day 11, 417 cookies, nap at 1:29" and next_tape_price(game) == 80
+  expect describe(game) == "day 11, 417 cookies, nap at 1:29" and game.next_tape_price() == 80
   expect game.throw_tantrum(stove_tape) fails TantrumRefusal.used
   expect game.enact(:red_tape(stove_tape)) fails Refusal.cut_by_queen
 }
@@ -237,7 +232,7 @@ test "a tape that's put back keeps its first age for the Queen's ties" {
   expect game.cookies == 304
   game.enact(:red_tape(Tape { chore: :gather_down, need: :sing_lullaby }))
   game.throw_tantrum(stove_tape)
-  expect describe(game) == "day 10, 224 cookies, nap at 2:12" and next_tape_price(game) == 360
+  expect describe(game) == "day 10, 224 cookies, nap at 2:12" and game.next_tape_price() == 360
   expect game.tapes().map(tape => queen.time_saved(game.palace, tape)) == [1410, 1410]
   game.play_day()
   expect game.diary[9].cut?.tape == stove_tape and game.tapes().size == 1

@@ -3,7 +3,7 @@ import ./decrees { Tape }
 import ./drafting
 import ./offer { tantrum_delay }
 import ./reign
-import ./wording { wording }
+import ./wording { tape_wording }
 import ./words { describe_tape, time_span }
 
 live is_on_offer =
@@ -59,7 +59,7 @@ view TantrumCard(tape: Tape) {
     <span class="kind">
       if @delay is none { "No tantrum for" } else { "Throw a tantrum for" }
     </span>
-    <strong>{wording(:red_tape(tape), 0)}</strong>
+    <strong>{tape_wording(tape)}</strong>
     <span class="outcome" class.matters={(@delay else 0) > 0}>
       match @delay {
         none => "It would now close a circle"

@@ -1,14 +1,18 @@
 // The words of every decree.
 import ./chores { Chore, Wing }
-import ./decrees { Decree, top_level }
+import ./decrees { Decree, Tape, top_level }
 import ./words { quoted }
 
 pub fn wording(decree: Decree, level: Size) -> Text {
   match decree {
     :fuss(chore) => fusses(chore)[level]
     :office(wing) => "Found the {offices(wing)[level]}"
-    :red_tape(tape) => "{quoted(tape.chore)} shall wait for {quoted(tape.need)}"
+    :red_tape(tape) => tape_wording(tape)
   }
+}
+
+pub fn tape_wording(tape: Tape) -> Text {
+  "{quoted(tape.chore)} shall wait for {quoted(tape.need)}"
 }
 
 pub table offices(wing: Wing) -> [Str; top_level] {
