@@ -1,5 +1,6 @@
 // The selected chore, and the decrees that could slow it down.
 import icons { Icon }
+import ./card { Card, Kind, Outcome, Pill }
 import ./chores { Chore }
 import ./decrees { Decree, fuss_work, office_paperwork, top_level }
 import ./drafting
@@ -37,9 +38,9 @@ view Summary(chore: Chore) {
 
   <header>
     <h2>{chore.title}</h2>
-    <span class="standing" class.matters={@slack == 0}>
+    <Pill class="standing" matters={@slack == 0}>
       if @slack == 0 { "On the longest chain" } else { "{time_span(@slack)} to spare" }
-    </span>
+    </Pill>
     <p class="facts">
       "Takes {@job.crew.with_noun("servant", "servants")} {time_span(@job.duration())}. "
       "Starts at {clock_face(reign.schedule.start(chore))}, "
@@ -51,9 +52,10 @@ view Summary(chore: Chore) {
 view DecreeCard(id: HtmlName, kind: Str, decree: Decree, effect: Str) {
   live available = offer_for(reign.game, decree)
 
-  <button
+  <Card
     id={id}
-    class="plain decree"
+    class="decree"
+    is_ruled_out={@available is none}
     disabled={@available is none}
     on.click={drafting.seal(decree)}
     on.pointerenter={drafting.weigh(decree)}
@@ -62,35 +64,33 @@ view DecreeCard(id: HtmlName, kind: Str, decree: Decree, effect: Str) {
     on.blur={drafting.weigh(none)}
   >
     if @available is some(offer) {
-      <span class="kind">
+      <Kind>
         "{kind} {offer.level + 1} of {top_level}"
         if offer.is_half_price() { <em>" · half price today"</em> }
-      </span>
+      </Kind>
       <strong>{wording(decree, offer.level)}</strong>
       <span class="effect">{effect}</span>
-      <span class="outcome" class.matters={offer.delay > 0}>
-        if offer.delay > 0 { "Nap {time_span(offer.delay)} later" } else { "Nap no later" }
-      </span>
+      <Outcome delay={offer.delay}/>
       <Price cookies={offer.price}/>
     } else {
-      <span class="kind">"{kind}: all {top_level} decreed"</span>
+      <Kind>"{kind}: all {top_level} decreed"</Kind>
       <span class="effect">"Even the King can't think of another."</span>
     }
-  </button>
+  </Card>
 }
 
 view TapeCard() {
-  <button
+  <Card
     id="red-tape"
-    class="plain decree"
+    class="decree"
     aria-pressed={drafting.is_holding_tape}
     on.click={drafting.toggle_tape()}
   >
-    <span class="kind">"Red tape no. {reign.game.tape_level() + 1}"</span>
+    <Kind>"Red tape no. {reign.game.tape_level() + 1}"</Kind>
     <strong>"Make it wait for another chore…"</strong>
     <span class="effect">"Tie the start of one chain to the end of another."</span>
     <Price cookies={reign.game.next_tape_price()}/>
-  </button>
+  </Card>
 }
 
 view Price(cookies: Int) {

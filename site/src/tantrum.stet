@@ -1,10 +1,11 @@
 // Where the King picks a cut tape to howl for, or is told why he can't.
+import ./card { Card, Kind, Outcome, Pill }
 import ./decrees { Tape }
 import ./drafting
 import ./offer { tantrum_delay }
 import ./reign
 import ./wording { tape_wording }
-import ./words { describe_tape, time_span }
+import ./words { describe_tape }
 
 live is_on_offer =
   reign.phase == :morning and reign.game.tantrum is none and not reign.game.cut_tapes().is_empty()
@@ -51,21 +52,15 @@ fn why_not() -> Text {
 view TantrumCard(tape: Tape) {
   live delay = tantrum_delay(reign.game, tape)
 
-  <button
-    class="plain howl"
-    class.circular={@delay is none}
-    on.click={drafting.throw_tantrum(tape)}
-  >
-    <span class="kind">
+  <Card class="howl" is_ruled_out={@delay is none} on.click={drafting.throw_tantrum(tape)}>
+    <Kind>
       if @delay is none { "No tantrum for" } else { "Throw a tantrum for" }
-    </span>
+    </Kind>
     <strong>{tape_wording(tape)}</strong>
-    <span class="outcome" class.matters={(@delay else 0) > 0}>
-      match @delay {
-        none => "It would now close a circle"
-        some(0) => "Nap no later"
-        some(seconds) => "Nap {time_span(seconds)} later"
-      }
-    </span>
-  </button>
+    if @delay is some(seconds) {
+      <Outcome delay={seconds}/>
+    } else {
+      <Pill class="outcome">"It would now close a circle"</Pill>
+    }
+  </Card>
 }
