@@ -28,7 +28,9 @@ view Page() {
       <Timeline/>
       <Sidebar/>
     </main>
-    if drafting.refused_circle is some(chain) { <CircleRefusal chain={chain}/> }
+    if drafting.refused_circle is some(refused) {
+      <CircleRefusal attempt={refused.attempt} chain={refused.chain}/>
+    }
     <Announcer/>
     <NewMonthQuestion/>
     <toasts.ToastList/>

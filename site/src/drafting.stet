@@ -14,10 +14,15 @@ pub table Leaf | title: Str {
   month        | "The month"
 }
 
+pub type Attempt = tape | tantrum
+
+// The chain runs from the chore that was to wait, to the one that it was to wait for.
+pub data RefusedCircle { attempt: Attempt, chain: List<Chore> }
+
 pub var leaf = Leaf.today
 pub var selected = Chore.inspect_pillows
 pub var is_holding_tape = false
-pub var refused_circle: List<Chore>? = none
+pub var refused_circle: RefusedCircle? = none
 var weighed: Decree? = none
 
 // The timeline shows this in outline.
@@ -86,7 +91,7 @@ pub fn turn_to_tantrum() {
 pub fn throw_tantrum(tape: Tape) {
   // The Tantrum page itself gives any other reason.
   reign.throw_tantrum(tape) catch refusal {
-    if refusal is :circular(chain) { @refused_circle = chain }
+    if refusal is :circular(chain) { @refused_circle = RefusedCircle { attempt: :tantrum, chain } }
     return
   }
 
@@ -102,7 +107,7 @@ fn explain(refusal: Refusal) {
     :too_dear(shortfall) => toasts.show("The jar is {cookie_count(shortfall)} short.")
     :cut_by_queen =>
       toasts.show("The Queen has cut that tape, and won't have it tied again this month.")
-    :circular(chain) => @refused_circle = chain
+    :circular(chain) => @refused_circle = RefusedCircle { attempt: :tape, chain }
     :already_waits => toasts.show("It already has to wait for that.")
     :no_more_room => toasts.show("There's no room for another of those.")
     :month_over => toasts.show("The month is over.")

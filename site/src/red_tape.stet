@@ -2,20 +2,24 @@
 import widgets/dialog
 import ./chores { Chore }
 import ./decrees { Tape }
-import ./drafting
+import ./drafting { Attempt }
 import ./offer { Offer }
 import ./reign
 import ./words { quoted, time_span }
 
 type Verdict = later(Int) | no_later | cut | circular | already_waits
 
-fn verdict_on(need: Chore) -> Verdict {
+fn verdict_on(need: Chore) -> Verdict? {
   tape = Tape { chore: drafting.selected, need }
   offer = Offer(reign.game, :red_tape(tape)) catch refusal {
     return match refusal {
       :cut_by_queen => :cut
       :circular(_) => :circular
-      else => :already_waits
+      :already_waits => :already_waits
+
+      // None of these meets a tape that's held: the month's end puts it down, red tape has no
+      // limit, and an offer doesn't look in the jar.
+      :month_over | :no_more_room | :too_dear(_) => none
     }
   }
 
@@ -26,21 +30,23 @@ fn verdict_on(need: Chore) -> Verdict {
 pub view TapeTag(need: Chore) {
   live verdict = verdict_on(need)
 
-  <span
-    id="tag-{need.name}"
-    class="tag"
-    class.matters={@verdict is :later(_)}
-    class.cut={@verdict == :cut}
-    class.circular={@verdict == :circular}
-  >
-    match @verdict {
-      :later(delay) => "+{time_span(delay)}"
-      :no_later => "no later"
-      :cut => "cut by the Queen"
-      :circular => "circular"
-      :already_waits => "already waits"
-    }
-  </span>
+  if @verdict is some(verdict) {
+    <span
+      id="tag-{need.name}"
+      class="tag"
+      class.matters={verdict is :later(_)}
+      class.cut={verdict == :cut}
+      class.circular={verdict == :circular}
+    >
+      match verdict {
+        :later(delay) => "+{time_span(delay)}"
+        :no_later => "no later"
+        :cut => "cut by the Queen"
+        :circular => "circular"
+        :already_waits => "already waits"
+      }
+    </span>
+  }
 }
 
 pub view TapePrompt() {
@@ -50,8 +56,7 @@ pub view TapePrompt() {
   </div>
 }
 
-// The chain runs from the chore that was to wait, to the one that it was to wait for.
-pub view CircleRefusal(chain: List<Chore>) {
+pub view CircleRefusal(attempt: Attempt, chain: List<Chore>) {
   <dialog.Dialog aria-label="Refused" on.close={drafting.dismiss_circle()}>
     <h2>"The Chancellor refuses"</h2>
     <p>
@@ -63,10 +68,9 @@ pub view CircleRefusal(chain: List<Chore>) {
       <li><b>{chain[0].title}</b></li>
     </ol>
     <p>
-      if drafting.leaf == :tantrum {
-        "The tantrum is still unused."
-      } else {
-        "No cookies were spent."
+      match attempt {
+        :tape => "No cookies were spent."
+        :tantrum => "The tantrum is still unused."
       }
     </p>
     <button class="primary" on.click={drafting.dismiss_circle()}>"Hmph"</button>

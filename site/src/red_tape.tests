@@ -1,6 +1,6 @@
 import test_tabs { BrowserTab, css, open_tab }
 import ./helpers { open_save, play_days, read }
-import ./sample_saves { taped_february }
+import ./sample_saves { taped_february, won_month }
 
 with test_tabs
 
@@ -97,4 +97,11 @@ test "tape for a wait that's already there is refused, and costs nothing" {
   tab.click("Wake the cow")
   expect tab.is_visible("It already has to wait for that.")
   expect read(tab, "#cookies") == "81" and tab.count(css(".wait.tape")) == 0
+}
+
+test "a held tape is put down when another tab ends the month" {
+  tab = holding_tape("Wake the cow")
+  expect tab.count(css(".tag")) == 31
+  tab.store(:local, "reign", won_month)
+  expect read(tab, ".tag, .prompt, .ending h2") == "Supper is served!"
 }
