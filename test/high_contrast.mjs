@@ -24,8 +24,8 @@ async function the_timeline_is_drawn(browser) {
     assert.ok(others.every(other => contrast(bar.middle, other.middle) >= 3), `${bar.row} doesn't stand out`)
   }
 
-  const with_time_to_spare = await seen(browser, ".chore:not(.critical) .slack")
-  assert.deepEqual(with_time_to_spare.map(slack => slack.row), others.map(bar => bar.row))
+  const with_time_to_spare = await seen(browser, ".chore:not(.critical) .time-to-spare")
+  assert.deepEqual(with_time_to_spare.map(mark => mark.row), others.map(bar => bar.row))
 
   const servants = await seen(browser, ".chore .servant")
   const crew = row => servants.filter(servant => servant.row === row).length

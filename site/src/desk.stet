@@ -33,13 +33,13 @@ pub view Desk() {
 
 view Summary(chore: Chore) {
   live job = reign.game.palace.job(chore)
-  live slack = reign.slacks[Int(chore)]
+  live spare = reign.time_to_spare[Int(chore)]
   live needs = reign.game.palace.needs(chore).map(quoted).join(" and ")
 
   <header>
     <h2>{chore.title}</h2>
-    <Pill class="standing" matters={@slack == 0}>
-      if @slack == 0 { "On the longest chain" } else { "{time_span(@slack)} to spare" }
+    <Pill class="standing" matters={@spare == 0}>
+      if @spare == 0 { "On the longest chain" } else { "{time_span(@spare)} to spare" }
     </Pill>
     <p class="facts">
       "Takes {@job.crew.with_noun("servant", "servants")} {time_span(@job.duration())}. "

@@ -23,7 +23,7 @@ view Link(chore: Chore, need: Chore, scale: Ruler) {
 
   <path
     class="wait"
-    class.taut={@ready == @start and reign.slacks[Int(chore)] == 0}
+    class.taut={@ready == @start and reign.time_to_spare[Int(chore)] == 0}
     class.tape={not customary_needs(chore).has(need)}
     d="M{scale.percent(@ready)} {Int(need)}.5 V{Int(chore)}.5 H{scale.percent(@start)}"
   />

@@ -53,19 +53,19 @@ pub fn best_reassignment(palace: Palace) -> Reassignment? {
   }
 
   // Of moves that save the same, she takes the servant from the chore with the most time to spare.
-  spec spare = Schedule(palace).slacks(palace)
+  spec to_spare = Schedule(palace).time_to_spare(palace)
   claim if result is some(move) {
     every other: Reassignment {
       if is_possible(palace, other) and end_after(palace, other) == best_end {
-        spare[Int(other.from)] <= spare[Int(move.from)]
+        to_spare[Int(other.from)] <= to_spare[Int(move.from)]
       }
     }
   }
 
   schedule = Schedule(palace)
-  slacks = schedule.slacks(palace)
+  spare = schedule.time_to_spare(palace)
   best =
-    try possible_moves(palace).min_by(move => (end_after(palace, move), -slacks[Int(move.from)]))
+    try possible_moves(palace).min_by(move => (end_after(palace, move), -spare[Int(move.from)]))
   if end_after(palace, best) < schedule.end { best } else { none }
 }
 

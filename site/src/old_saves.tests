@@ -86,9 +86,9 @@ test "every save is replayed from the same chores" {
   palace = Game(:january).palace
   lines = Chore.all.map(chore => {
     job = palace.job(chore)
-    slack = time_to_spare(palace)[Int(chore)]
+    spare = time_to_spare(palace)[Int(chore)]
     needs = palace.needs(chore).map(need => need.name).join(", ")
-    "{chore.name} ({chore.wing.name}): {job.work} min, crew of {job.crew}, {slack} s to spare, after [{needs}]"
+    "{chore.name} ({chore.wing.name}): {job.work} min, crew of {job.crew}, {spare} s to spare, after [{needs}]"
   })
 
   expect lines.join("\n") == first_chores.trim()

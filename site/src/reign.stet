@@ -7,25 +7,25 @@ import ./months { Month }
 import ./queen { is_queens_day }
 import ./save_store { save_store }
 import ./schedule { Schedule }
-import ./time_to_spare { time_to_spare }
+import ./time_to_spare as spare
 
 pub type Phase = morning | afternoon | night | ended
 
 live store = save_store(on.outside_change: take_up_save())
 
 // A day is played all at once, and then acted out, so that nothing can interrupt it halfway.
-// Until the next morning, `replayed` has the game as it was at lunch.
+// Until the next morning, `at_lunch` has the game as it was at lunch.
 var latest: Game = @store.load()
-var replayed: Game? = none
-var replay_clock = 0
+var at_lunch: Game? = none
+var clock = 0
 var is_night = false
 
 // These are what the page shows. `now` is in seconds after lunch.
-pub live game = @replayed else @latest
+pub live game = @at_lunch else @latest
 pub live schedule = Schedule(@game.palace)
-pub live slacks = time_to_spare(@game.palace)
-pub live now = if @phase == :ended { Int(@schedule.end) } else { @replay_clock }
-pub live cookies = @game.cookies + @replay_clock / 60
+pub live time_to_spare = spare.time_to_spare(@game.palace)
+pub live now = if @phase == :ended { Int(@schedule.end) } else { @clock }
+pub live cookies = @game.cookies + @clock / 60
 pub live diary = if @phase == :afternoon { @game.diary } else { @latest.diary }
 pub live last_move = @diary.last()?.move
 pub live is_queen_here = @phase == :night and is_queens_day(@game.month, @game.day())
@@ -34,7 +34,7 @@ pub live suggested_month = if @latest.is_won() { @latest.month.following() } els
 pub live can_repeal = @latest.can_repeal()
 pub live is_save_damaged = @store.is_damaged(@latest)
 
-pub live phase: Phase = if @replayed is not none {
+pub live phase: Phase = if @at_lunch is not none {
   if @is_night { :night } else { :afternoon }
 } else {
   if @latest.is_over() { :ended } else { :morning }
@@ -63,26 +63,27 @@ pub fn repeal() {
 
 pub fn begin_afternoon() {
   if @phase != :morning { return }
-  @replayed = @latest
+  @at_lunch = @latest
   @latest.play_day()
   if keep() and @latest.is_won() { @store.record_win(@latest.month, @latest.day()) }
 }
 
 pub fn end_afternoon() {
   if @phase != :afternoon { return }
-  if @latest.is_over() { return end_replay() }
-  @replay_clock = @schedule.end
+  if @latest.is_over() { return show_latest() }
+  @clock = @schedule.end
   @is_night = true
 }
 
-pub fn end_replay() {
-  @replayed = none
-  @replay_clock = 0
+// Stops acting out the day.
+pub fn show_latest() {
+  @at_lunch = none
+  @clock = 0
   @is_night = false
 }
 
 pub fn start_over(month: Month) {
-  end_replay()
+  show_latest()
   @latest = Game(month)
   keep()
 }
@@ -97,7 +98,7 @@ fn keep() -> ignorable Bool {
 }
 
 fn take_up_save() {
-  end_replay()
+  show_latest()
   @latest = @store.load()
 }
 
@@ -109,7 +110,7 @@ task run_clock {
   length_ms = 4000 + end * 1000 / 3600
   var played_ms = 0, last_frame = await Window.next_frame()
   while played_ms < length_ms {
-    @replay_clock = end * played_ms / length_ms
+    @clock = end * played_ms / length_ms
     frame = await Window.next_frame()
 
     // A hidden tab gets no frames, and goes on from where it was.

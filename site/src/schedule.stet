@@ -103,7 +103,7 @@ pub proof fn more_to_do_never_hastens_the_nap(before: Palace, after: Palace) {
 
 // How long each chore could overrun without delaying the nap. That's zero on a longest chain.
 // time_to_spare.stet proves both of those things.
-pub fn Schedule.slacks(self, palace: Palace) -> List<Int> {
+pub fn Schedule.time_to_spare(self, palace: Palace) -> List<Int> {
   proved require @fits(palace)
   claim result.size == chore_count
   claim every chore: Chore {

@@ -8,15 +8,15 @@ test "the first afternoon is set by the bed, in 31 and a half minutes" {
   expect schedule.spans[Int(Chore.warm_milk)] == Span { start: 810, finish: 1230 }
 }
 
-test "the chores with no slack are those on the longest chain" {
+test "the chores with no time to spare are those on the longest chain" {
   palace = Palace(:january)
-  slacks = Schedule(palace).slacks(palace)
-  expect Chore.all.filter(chore => slacks[Int(chore)] == 0)
+  spare = Schedule(palace).time_to_spare(palace)
+  expect Chore.all.filter(chore => spare[Int(chore)] == 0)
     == [:gather_down, :stuff_pillows, :inspect_pillows, :make_bed, :evict_monsters, :draw_curtains]
-  expect slacks[Int(Chore.warm_milk)] == 7 * 60
+  expect spare[Int(Chore.warm_milk)] == 7 * 60
 }
 
-test "a delay moves the nap by just what's left of it after the slack" (
+test "a delay moves the nap by just what's left of it after the time to spare" (
   links: List<(Chore, Chore)>,
   late: Chore,
   minutes: u8,
@@ -27,7 +27,7 @@ test "a delay moves the nap by just what's left of it after the slack" (
   }
 
   before = Schedule(palace)
-  slack = before.slacks(palace)[Int(late)]
+  spare = before.time_to_spare(palace)[Int(late)]
   palace.jobs[Int(late)].paperwork += minutes
-  expect Schedule(palace).end == before.end + max(0, Int(minutes) * 60 - slack)
+  expect Schedule(palace).end == before.end + max(0, Int(minutes) * 60 - spare)
 }

@@ -57,7 +57,7 @@ table advance_label(phase: reign.Phase) -> Str {
 fn advance(click: PointerEvent) {
   match reign.phase {
     :afternoon => reign.end_afternoon()
-    :night => reign.end_replay()
+    :night => reign.show_latest()
     // The second half of a double click mustn't do anything that can't be undone.
     _ if click.click_count > 1 => {}
     :morning => {

@@ -7,7 +7,7 @@ import ./palace { Palace }
 import ./schedule { Schedule, sets_deadline }
 
 // In seconds, for each chore in turn.
-pub fn time_to_spare(palace: Palace) -> List<Int> { Schedule(palace).slacks(palace) }
+pub fn time_to_spare(palace: Palace) -> List<Int> { Schedule(palace).time_to_spare(palace) }
 
 // A chore that takes longer delays the nap by just what its time to spare can't make up.
 pub proof fn only_the_excess_delays_the_nap(
@@ -132,8 +132,8 @@ proof fn chain_meets_deadline(
   require schedule.fits(palace) and schedule.has_deadlines(palace, deadlines)
   require palace.network.is_chain(chain) and 0 <= at < chain.size
 
-  spec slack = deadlines[Int(chain[at])] - schedule.finish(chain[at])
-  claim length(palace, chain) + slack <= deadlines[Int(chain[chain.size - 1])]
+  spec spare = deadlines[Int(chain[at])] - schedule.finish(chain[at])
+  claim length(palace, chain) + spare <= deadlines[Int(chain[chain.size - 1])]
 
   if at == chain.size - 1 {
     no_chain_is_longer(palace, schedule, chain)

@@ -88,8 +88,8 @@
     radial-gradient(4px 6.5px at 50% 100%, currentColor 92%, transparent);
 }
 
-.bar, .slack { position: absolute; transition: left 0.5s, width 0.5s, background-color 0.5s }
-.slack { inset-block: 36%; background: var(--wing); opacity: 0.25 }
+.bar, .time-to-spare { position: absolute; transition: left 0.5s, width 0.5s, background-color 0.5s }
+.time-to-spare { inset-block: 36%; background: var(--wing); opacity: 0.25 }
 
 .bar {
   inset-block: 16%;
@@ -148,8 +148,8 @@
   .pin span { border: 1px solid }
   .legend { border-color: CanvasText }
   .bar { background: color-mix(in srgb, CanvasText 20%, Canvas); outline: 1px solid CanvasText }
-  .slack, .spare { background: GrayText; opacity: 1 }
-  .slack { inset-block: calc(50% - 1.5px) }
+  .time-to-spare, .spare { background: GrayText; opacity: 1 }
+  .time-to-spare { inset-block: calc(50% - 1.5px) }
   .spare { height: 3px }
   .seal { outline: 1px solid Canvas }
   .tape { height: 4px; border-radius: 0; background: repeating-linear-gradient(90deg, var(--tape) 0 6px, Canvas 6px 8px) }

@@ -50,7 +50,7 @@ view ChoreRow(chore: Chore) {
     class="plain chore"
     id={chore.name}
     aria-label={chore.title}
-    class.critical={reign.slacks[Int(chore)] == 0}
+    class.critical={reign.time_to_spare[Int(chore)] == 0}
     aria-pressed={chore == drafting.selected}
     aria-describedby={if @is_tagged { "tag-{chore.name}" } else { none }}
     on.click={drafting.pick(chore)}
@@ -78,9 +78,9 @@ view Bar(chore: Chore) {
   live job = reign.game.palace.job(chore)
 
   <span
-    class="slack"
+    class="time-to-spare"
     style.left="{@scale.percent(@span.finish)}%"
-    style.width="{@scale.percent(reign.slacks[Int(chore)])}%"
+    style.width="{@scale.percent(reign.time_to_spare[Int(chore)])}%"
   ></span>
   <span
     class="bar"

@@ -23,7 +23,7 @@ test "a chore is drawn at its time, on a ruler of 40 minutes" {
 
   // The milk warms from 13:30 for 7 minutes, with 7 to spare. The stove was lit after 4.
   expect tab.attribute(css("#warm_milk .bar"), "style") == "left: 33.75%; width: 17.5%;"
-  expect tab.attribute(css("#warm_milk .slack"), "style") == "left: 51.25%; width: 17.5%;"
+  expect tab.attribute(css("#warm_milk .time-to-spare"), "style") == "left: 51.25%; width: 17.5%;"
   expect tab.count(css(`.wait[d="M10 28.5 V30.5 H33.75"]`)) == 1
   expect tab.count(css("#catch_king .servant")) == 3
   expect tab.attribute(css(".mark", text: "1:10"), "style") == "left: 25%;"
