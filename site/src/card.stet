@@ -1,5 +1,6 @@
+import ./formatting { time_span }
+
 // The pieces of a card that the King can press, on his desk or on the Tantrum page.
-import ./words { time_span }
 
 // Its caller's sheet gives it its padding, and the four colors that card.css names.
 pub view Card(children: view(), is_ruled_out: Bool = false, ...button) {

@@ -1,10 +1,10 @@
 // The month so far: a chart of its naps, and the book of its decrees.
 import ./books { Statute, days_of_cuts }
+import ./decree_titles { decree_title }
 import ./decrees { Tape }
+import ./formatting { clock_face, cookie_count, time_span }
 import ./game { days_in_month, supper }
 import ./reign
-import ./wording { wording }
-import ./words { clock_face, cookie_count, time_span }
 
 const axis_x = 30
 const base_y = 140
@@ -70,12 +70,12 @@ pub view StatuteBook() {
 }
 
 view StatuteLine(statute: Statute) {
-  live words = wording(statute.decree, statute.level)
+  live title = decree_title(statute.decree, statute.level)
   live is_struck = statute.tape() is some(tape) and reign.is_gone(tape)
 
   <li>
     <b>
-      if @is_struck { <s>{@words}</s> } else { {@words} }
+      if @is_struck { <s>{@title}</s> } else { {@title} }
     </b>
     <small>
       "Day {statute.day} · {cookie_count(statute.price)} · "

@@ -2,12 +2,12 @@
 import icons { Icon }
 import ./card { Card, Kind, Outcome, Pill }
 import ./chores { Chore }
+import ./decree_titles { decree_title }
 import ./decrees { Decree, fuss_work, office_paperwork, top_level }
 import ./drafting
+import ./formatting { clock_face, cookie_count, quoted, time_span }
 import ./offer { offer_for }
 import ./reign
-import ./wording { wording }
-import ./words { clock_face, cookie_count, quoted, time_span }
 
 pub view Desk() {
   live chore = drafting.selected
@@ -68,7 +68,7 @@ view DecreeCard(id: HtmlName, kind: Str, decree: Decree, effect: Str) {
         "{kind} {offer.level + 1} of {top_level}"
         if offer.is_half_price() { <em>" · half price today"</em> }
       </Kind>
-      <strong>{wording(decree, offer.level)}</strong>
+      <strong>{decree_title(decree, offer.level)}</strong>
       <span class="effect">{effect}</span>
       <Outcome delay={offer.delay}/>
       <Price cookies={offer.price}/>

@@ -2,10 +2,10 @@
 import widgets/toasts
 import ./chores { Chore }
 import ./decrees { Decree, Tape }
+import ./formatting { cookie_count }
 import ./game { Refusal }
 import ./offer { offer_for }
 import ./reign
-import ./words { cookie_count }
 
 pub table Leaf | title: Str {
   today        | "Today"

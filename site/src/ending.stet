@@ -1,8 +1,8 @@
 // How the month turned out, and the name that history gives the King for it.
 import ./chronicle { MonthChart, MonthTotals }
+import ./formatting { clock_face }
 import ./game { Game }
 import ./reign
-import ./words { clock_face }
 
 pub view Ending() {
   <div class="ending">

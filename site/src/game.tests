@@ -1,5 +1,5 @@
+import ./formatting { clock_face }
 import ./nanny { Reassignment }
-import ./words { clock_face }
 
 fn after_idle_days(days: Int, month: Month = :january) -> Game {
   var game = Game(month)

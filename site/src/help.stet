@@ -4,11 +4,11 @@ import widgets/dialog
 import widgets/shortcuts { Command }
 import ./chores { chore_count, largest_crew }
 import ./drafting
+import ./formatting { clock_face }
 import ./game { days_in_month, supper }
 import ./new_month
 import ./queen { days_between_visits, last_visit }
 import ./reign
-import ./words { clock_face }
 
 type Shortcut = fuss | office | red_tape | put_down | repeal | help
 

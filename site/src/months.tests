@@ -1,6 +1,6 @@
+import ./formatting { clock_face }
 import ./palace { Job, Palace }
 import ./schedule { Schedule }
-import ./words { clock_face }
 
 test "each month has its own first afternoon" {
   expect Month.all.map(month => clock_face(Schedule(Palace(month)).end)).join(" ")

@@ -3,9 +3,9 @@ import widgets/dialog
 import ./chores { Chore }
 import ./decrees { Tape }
 import ./drafting { Attempt }
+import ./formatting { quoted, time_span }
 import ./offer { Offer }
 import ./reign
-import ./words { quoted, time_span }
 
 type Verdict = later(Int) | no_later | cut | circular | already_waits
 

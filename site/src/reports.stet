@@ -1,10 +1,10 @@
 // What takes the desk's place during the afternoon and the night, and the forecasts beneath it.
 import ./books { Entry }
 import ./chores { Chore }
+import ./formatting { clock_face, cookie_count, describe_tape, quoted, time_span }
 import ./nanny { Reassignment }
 import ./queen { next_visit }
 import ./reign
-import ./words { clock_face, cookie_count, describe_tape, quoted, time_span }
 
 pub view Forecast() {
   live tonight = reign.game.forecast()

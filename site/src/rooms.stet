@@ -1,10 +1,10 @@
 // A wing of the palace: its room, its servants, and the offices that pile up on its roof.
 import ./chores { Chore, Wing }
+import ./decree_titles { offices }
 import ./decrees { top_level }
 import ./floor_plan { ceiling_y, floor_y, room_width, room_x, station_x }
 import ./furniture { Furniture }
 import ./reign
-import ./wording { offices }
 
 const story_height = 26
 const skin_tones: List<Literal> = ["#f9d5b5", "#c68b5e", "#ecb88f", "#9f6d4a"]

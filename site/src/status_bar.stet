@@ -1,11 +1,11 @@
 // The date, the cookie jar and the hour of the nap.
 import icons { Icon }
 import ./drafting
+import ./formatting { clock_face }
 import ./game { days_in_month, supper }
 import ./new_month
 import ./red_tape { TapePrompt }
 import ./reign
-import ./words { clock_face }
 
 pub view StatusBar() {
   <div class="status-bar" class.prompting={drafting.is_holding_tape}>

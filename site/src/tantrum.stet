@@ -1,11 +1,11 @@
 // Where the King picks a cut tape to howl for, or is told why he can't.
 import ./card { Card, Kind, Outcome, Pill }
+import ./decree_titles { tape_title }
 import ./decrees { Tape }
 import ./drafting
+import ./formatting { describe_tape }
 import ./offer { tantrum_delay }
 import ./reign
-import ./wording { tape_wording }
-import ./words { describe_tape }
 
 live is_on_offer =
   reign.phase == :morning and reign.game.tantrum is none and not reign.game.cut_tapes().is_empty()
@@ -56,7 +56,7 @@ view TantrumCard(tape: Tape) {
     <Kind>
       if @delay is none { "No tantrum for" } else { "Throw a tantrum for" }
     </Kind>
-    <strong>{tape_wording(tape)}</strong>
+    <strong>{tape_title(tape)}</strong>
     if @delay is some(seconds) {
       <Outcome delay={seconds}/>
     } else {

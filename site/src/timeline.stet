@@ -1,11 +1,11 @@
 // The afternoon as a chart, with a row for each chore.
 import ./chores { Chore, Wing }
 import ./drafting
+import ./formatting { clock_face }
 import ./links { Links }
 import ./red_tape { TapeTag }
 import ./reign
 import ./ruler { Ruler }
-import ./words { clock_face }
 
 live scale = Ruler(reign.schedule.end)
 

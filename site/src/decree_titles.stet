@@ -1,17 +1,17 @@
-// The words of every decree.
+// What each decree is called, on its card and in the statute book.
 import ./chores { Chore, Wing }
 import ./decrees { Decree, Tape, top_level }
-import ./words { quoted }
+import ./formatting { quoted }
 
-pub fn wording(decree: Decree, level: Size) -> Text {
+pub fn decree_title(decree: Decree, level: Size) -> Text {
   match decree {
     :fuss(chore) => fusses(chore)[level]
     :office(wing) => "Found the {offices(wing)[level]}"
-    :red_tape(tape) => tape_wording(tape)
+    :red_tape(tape) => tape_title(tape)
   }
 }
 
-pub fn tape_wording(tape: Tape) -> Text {
+pub fn tape_title(tape: Tape) -> Text {
   "{quoted(tape.chore)} shall wait for {quoted(tape.need)}"
 }
 
