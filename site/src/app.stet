@@ -3,6 +3,7 @@ import widgets/tooltips
 import ./advice { advice }
 import ./drafting
 import ./help { Help }
+import ./keyboard { KeySheet }
 import ./new_month { NewMonthQuestion }
 import ./red_tape { CircleRefusal }
 import ./reign
@@ -16,11 +17,13 @@ import ./timeline { Timeline }
 claim before reign.start_over(month) { new_month.choose returned some(month) }
 
 view Page() {
-  <div class="page light" on.keydown={help.press(event)}>
+  <div class="page light" on.keydown={keyboard.press(event)}>
     if reign.is_save_damaged { <DamageNotice/> }
     <div class="masthead">
       <Scene/>
-      <Help/>
+      <Help>
+        view keys() { <KeySheet/> }
+      </Help>
     </div>
     <StatusBar/>
     <main class="board">

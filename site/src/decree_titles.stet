@@ -11,9 +11,7 @@ pub fn decree_title(decree: Decree, level: Size) -> Text {
   }
 }
 
-pub fn tape_title(tape: Tape) -> Text {
-  "{quoted(tape.chore)} shall wait for {quoted(tape.need)}"
-}
+pub fn tape_title(tape: Tape) -> Text { "{quoted(tape.chore)} shall wait for {quoted(tape.need)}" }
 
 pub table offices(wing: Wing) -> [Str; top_level] {
   :garden   => ["Office of Quiet Birds", "Bureau of Hedges", "Ministry of Mud"]

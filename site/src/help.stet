@@ -1,48 +1,19 @@
-// The rules, the keys and the way to start over.
+// How to play, and the buttons in the corner that open it and that start over.
 import icons { Icon }
 import widgets/dialog
-import widgets/shortcuts { Command }
 import ./chores { chore_count, largest_crew }
-import ./drafting
 import ./formatting { clock_face }
 import ./game { days_in_month, supper }
 import ./new_month
 import ./queen { days_between_visits, last_visit }
-import ./reign
-
-type Shortcut = fuss | office | red_tape | put_down | repeal | help
 
 var is_open = false
-var listener = shortcuts.Listener()
 
-// As a constant, this list would stop the proof of the claim in app.stet.
-live commands: List<Command<Shortcut>> = [
-  Command { id: :fuss, label: "Decree a fuss", keys: "f" },
-  Command { id: :office, label: "Found an office", keys: "o" },
-  Command { id: :red_tape, label: "Pick up the red tape", keys: "t" },
-  Command { id: :put_down, label: "Put the tape down", keys: "escape" },
-  Command { id: :repeal, label: "Repeal today's last decree or tantrum", keys: "mod+z" },
-  Command { id: :help, label: "Show this page", keys: "?" },
-]
+pub fn open() { @is_open = true }
 
-pub fn press(key: KeyEvent) {
-  // A key that's held down would otherwise empty the jar.
-  if key.repeat { return }
-  shortcut = @listener.press(key, @commands) else return
-  match shortcut {
-    :help => @is_open = true
-    _ if reign.phase != :morning => {}
-    :fuss => drafting.seal(:fuss(drafting.selected))
-    :office => drafting.seal(:office(drafting.selected.wing))
-    :red_tape => drafting.toggle_tape()
-    :put_down => drafting.put_down()
-    :repeal => reign.repeal()
-  }
-}
-
-pub view Help() {
+pub view Help(keys: view()) {
   <div class="corner">
-    <button class="small" aria-label="How to play" on.click={@is_open = true}>
+    <button class="small" aria-label="How to play" on.click={open()}>
       <Icon name={icons.scroll_text}/><span class="wide-only">"How to play"</span>
     </button>
     <button class="small" aria-label="Start over" data-tip="Start over" on.click={new_month.ask()}>
@@ -53,7 +24,7 @@ pub view Help() {
     <dialog.Dialog aria-label="How to play" on.close={@is_open = false}>
       <h2 tabindex="-1" autofocus>"How to stay up"</h2>
       <Rules/>
-      <details><summary>"Keys"</summary><shortcuts.Sheet commands={@commands}/></details>
+      <details><summary>"Keys"</summary>keys()</details>
       <button class="primary" on.click={@is_open = false}>"We understand"</button>
     </dialog.Dialog>
   }

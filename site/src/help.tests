@@ -1,5 +1,5 @@
-import test_tabs { css, open_tab }
-import ./helpers { play_afternoon, play_days, read }
+import test_tabs { open_tab }
+import ./helpers { read }
 
 with test_tabs
 
@@ -11,29 +11,9 @@ test "the help explains the months, the Queen and the tantrum" {
   expect read(tab, "dialog li").contains("every month but January, every 5 nights until day 25.")
 }
 
-test "the keys do what the help says" {
+test "a question mark opens the help, which lists the keys" {
   tab = open_tab("/")
-  play_days(tab, 2)
-  tab.press("f")
-  tab.press("o")
-  expect read(tab, "#cookies") == "20"
-  tab.press("ctrl+z")
-  expect read(tab, "#cookies") == "80"
-  tab.press("t")
-  expect tab.is_visible(css(".prompt"))
-  tab.press("escape")
-  expect not tab.is_visible(css(".prompt"))
-}
-
-test "the keys decree nothing behind the help, or at night" {
-  tab = open_tab("/")
-  tab.click("How to play")
-  tab.press("f")
-  tab.click("We understand")
-  play_afternoon(tab)
-  tab.press("f")
-  tab.press("t")
-  expect tab.count(css(".prompt")) == 0
-  tab.click("Wake up")
-  expect read(tab, "#cookies") == "81"
+  tab.press("?")
+  tab.click("Keys")
+  expect tab.is_visible("Decree a fuss") and tab.is_visible("Show this page")
 }

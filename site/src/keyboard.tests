@@ -1,8 +1,35 @@
 import test_tabs { BrowserTab, css, open_tab, role, wait }
-import ./helpers { open_save, play_days }
+import ./helpers { open_save, play_afternoon, play_days, read }
 import ./sample_saves { last_morning, won_month }
 
 with test_tabs
+
+test "the keys do what the help says" {
+  tab = open_tab("/")
+  play_days(tab, 2)
+  tab.press("f")
+  tab.press("o")
+  expect read(tab, "#cookies") == "20"
+  tab.press("ctrl+z")
+  expect read(tab, "#cookies") == "80"
+  tab.press("t")
+  expect tab.is_visible(css(".prompt"))
+  tab.press("escape")
+  expect not tab.is_visible(css(".prompt"))
+}
+
+test "the keys decree nothing behind the help, or at night" {
+  tab = open_tab("/")
+  tab.click("How to play")
+  tab.press("f")
+  tab.click("We understand")
+  play_afternoon(tab)
+  tab.press("f")
+  tab.press("t")
+  expect tab.count(css(".prompt")) == 0
+  tab.click("Wake up")
+  expect read(tab, "#cookies") == "81"
+}
 
 test "the hour of each day's nap can be read from the chart by keyboard" {
   tab = open_tab("/")
