@@ -299,7 +299,6 @@ pub fn Game.enact(edit self, decree: Decree) fails Refusal {
   proof decree_is_accounted_for(@month, @palace, next, @statutes, @diary, @tantrum, statute)
   @checkpoints.push(@checkpoint())
   @palace = next
-
   @cookies -= price
   @statutes.push(statute)
 }
@@ -392,7 +391,6 @@ pub fn Game.throw_tantrum(edit self, tape: Tape) fails TantrumRefusal {
   thrown = @tantrum_for(tape)
   @checkpoints.push(@checkpoint())
   @palace = next
-
   @tantrum = thrown
 }
 
